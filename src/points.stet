@@ -82,7 +82,7 @@ pub spec fn leads(path: Points, from: Int, ends: Points) -> Bool {
 pub fn Points.joined_to(self, ends: Points) -> Points {
   claim never panics
   claim terminates
-  claim result.is_within(self)
+  claim result.is_within(self) and is_closed(result, self, ends)
   claim every point in 0..64 { result.has(point) == leads(self, point, ends) }
 
   var reached = @among(ends)
@@ -113,9 +113,17 @@ pub fn Points.joined_to(self, ends: Points) -> Points {
   }
 }
 
-// Once another step adds nothing to `reached`, it holds the start of every walk, however long.
+// Whether `reached` has the ends that are on `path`, and another step would add nothing to it.
+spec fn is_closed(reached: Points, path: Points, ends: Points) -> Bool {
+  every point in 0..64 {
+    if path.has(point) and (ends.has(point) or reached.neighbors().has(point)) {
+      reached.has(point)
+    }
+  }
+}
+
 proof fn no_walk_is_missed(steps: Int, path: Points, from: Int, ends: Points, reached: Points) {
-  require path.among(ends).is_within(reached), path.among(reached.neighbors()).is_within(reached)
+  require is_closed(reached, path, ends)
   claim if leads_within(steps, path, from, ends) { reached.has(from) }
 
   if steps > 0 {
@@ -124,6 +132,32 @@ proof fn no_walk_is_missed(steps: Int, path: Points, from: Int, ends: Points, re
     no_walk_is_missed(steps - 1, path, from + 1, ends, reached)
     no_walk_is_missed(steps - 1, path, from - 8, ends, reached)
     no_walk_is_missed(steps - 1, path, from + 8, ends, reached)
+  }
+}
+
+// A walk can be rerouted to `new_ends`, if its points are on `new_path` and its old end leads
+// there.
+pub proof fn walks_carry_over(path: Points, ends: Points, new_path: Points, new_ends: Points) {
+  require every point in 0..64 {
+    if leads(path, point, ends) { new_path.has(point) }
+  }
+
+  require every point in 0..64 {
+    if path.has(point) and ends.has(point) { new_path.joined_to(new_ends).has(point) }
+  }
+
+  claim every point in 0..64 {
+    if leads(path, point, ends) { leads(new_path, point, new_ends) }
+  }
+
+  spec both = path.joined_to(ends).among(new_path.joined_to(new_ends))
+  prove is_closed(both, path, ends)
+  prove every point in 0..64 {
+    every walk: Walk {
+      if leads_within(walk.steps, path, point, ends) { both.has(point) }
+    }
+  } by {
+    no_walk_is_missed(walk.steps, path, point, ends, both)
   }
 }
 

@@ -1,0 +1,83 @@
+// Go played slowly and plainly on a list of characters, for the tests to compare the program with.
+// It uses none of the program's rules. X is black, O is white, and a dot is an empty point.
+import ./board { Board }
+import ./points { Points }
+
+pub data Grid { cells: [u8; 64] }
+
+// Reads rows from the top down, such as ".OX OOX XXX". The rest of the board is empty.
+pub fn grid(picture: Str) -> Grid {
+  var cells: [u8; 64] = ['.'; 64]
+  for row, text in picture.words().list() {
+    for column, cell in text.bytes { cells[row * 8 + column] = cell }
+  }
+
+  Grid { cells }
+}
+
+pub fn board(picture: Str) -> Board { grid(picture).board() }
+
+pub fn Grid.board(self) -> Board { Board { black: @points('X'), white: @points('O') } }
+
+pub fn Grid.points(self, cell: u8) -> Points {
+  var points = Points {}
+  for at in 0..64 {
+    if @cells[at] == cell { points = points.plus(Points.only(at)) }
+  }
+
+  points
+}
+
+fn beside(at: Int) -> List<Int> {
+  var others = List<Int>()
+  for (x, y) in [
+    (at % 8 - 1, at / 8),
+    (at % 8 + 1, at / 8),
+    (at % 8, at / 8 - 1),
+    (at % 8, at / 8 + 1),
+  ] {
+    if 0 <= x < 8 and 0 <= y < 8 { others.push(y * 8 + x) }
+  }
+
+  others
+}
+
+const neighbors: List<List<Int>> = List.filled_by(64, at => beside(at))
+
+// The group at this point if it has no empty neighboring point, or else nothing.
+fn Grid.smothered_group(self, at: Int) -> List<Int> {
+  var group: List<Int> = [at], done = 0
+  while done < group.size {
+    for next in neighbors[group[done]] {
+      if @cells[next] == '.' { return [] }
+      if @cells[next] == @cells[at] { _ = group.push_unique(next) }
+    }
+
+    done += 1
+  }
+
+  group
+}
+
+pub fn Grid.is_legal(self) -> Bool {
+  for at, cell in @cells {
+    if cell != '.' and not @smothered_group(at).is_empty() { return false }
+  }
+
+  true
+}
+
+// A move with no point is a pass.
+pub fn Grid.play(self, stone: u8, move: Int?) -> Grid? {
+  at = move else return self
+  if @cells[at] != '.' { return none }
+
+  var after = self
+  after.cells[at] = stone
+  for next in neighbors[at] {
+    if after.cells[next] == '.' or after.cells[next] == stone { continue }
+    for captive in after.smothered_group(next) { after.cells[captive] = '.' }
+  }
+
+  if after.smothered_group(at).is_empty() { after } else { none }
+}
