@@ -81,3 +81,37 @@ pub fn Grid.play(self, stone: u8, move: Int?) -> Grid? {
 
   if after.smothered_group(at).is_empty() { after } else { none }
 }
+
+// Ordinary go, in which nobody may retake a ko at once, with play limited to these moves.
+pub data Game { moves: List<Int?>, target: Int }
+
+pub fn game(room: Points, target: Int) -> Game {
+  var moves: List<Int?> = [none]
+  for at in 0..64 {
+    if room.has(at) { moves.push(at) }
+  }
+
+  Game { moves, target }
+}
+
+fn Game.wins(self, previous: Grid, now: Grid, move: Int?, limit: Int) -> Bool {
+  after = now.play('X', move) else return false
+  if move is not none and after == previous { return false }
+  if after.cells[@target] != 'O' { return true }
+
+  limit > 1 and @moves.all(reply => {
+    next = after.play('O', reply) else return true
+    reply is not none and next == now or @moves.any(again => @wins(after, next, again, limit - 1))
+  })
+}
+
+// Every first move that lets Black force the capture within `limit` black moves.
+pub fn Game.winning_starts(self, start: Grid, limit: Int) -> List<Int?> {
+  @moves.filter(move => limit > 0 and @wins(start, start, move, limit))
+}
+
+// The points that the black wall shuts off from the rest of the board.
+pub fn Grid.room(self) -> Points {
+  outside = @points('.').joined_to(Points.only(63))
+  outside.plus(@points('X').joined_to(outside.neighbors())).complement()
+}
