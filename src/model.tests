@@ -1,5 +1,6 @@
 // Go played slowly and plainly on a list of characters, for the tests to compare the program with.
 // It uses none of the program's rules. X is black, O is white, and a dot is an empty point.
+import random
 import ./board { Board }
 import ./points { Points }
 
@@ -114,4 +115,32 @@ pub fn Game.winning_starts(self, start: Grid, limit: Int) -> List<Int?> {
 pub fn Grid.room(self) -> Points {
   outside = @points('.').joined_to(Points.only(63))
   outside.plus(@points('X').joined_to(outside.neighbors())).complement()
+}
+
+// Whether the target survives any number of black moves in a row.
+pub fn Game.is_safe_forever(self, start: Grid) -> Bool {
+  var seen = Set.of([start]), waiting: List<Grid> = [start]
+  while waiting.pop() is some(now) {
+    if now.cells[@target] != 'O' { return false }
+    for move in @moves {
+      next = now.play('X', move) else continue
+      if seen.has(next) { continue }
+      seen.add(next)
+      waiting.push(next)
+    }
+  }
+
+  true
+}
+
+// A room of ten points, after some random moves that are mostly White's.
+pub fn random_corner(edit rng: random.Rng, move_count: Int) -> (Grid, Points) {
+  var corner = grid("....X ....X ..XXX XXX")
+  room = corner.room()
+  for _ in 0..move_count {
+    point = rng.choice(room.list()) else panic("the room has points")
+    corner = corner.play(if rng.chance(0.7) { 'O' } else { 'X' }, point) else corner
+  }
+
+  (corner, room)
 }

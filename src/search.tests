@@ -31,13 +31,8 @@ test "a capture that needs a ko only works for the side that may take it" {
 }
 
 test "ordinary go lies between the two ways to bar a ko" (seed: u32) {
-  var rng = random.new(seed), grid = model.grid("....X ....X ..XXX XXX")
-  room = grid.room()
-  for _ in 0..9 {
-    point = rng.choice(room.list()) else panic("the room has points")
-    grid = grid.play(if rng.chance(0.7) { 'O' } else { 'X' }, point) else grid
-  }
-
+  var rng = random.new(seed)
+  (grid, room) = model.random_corner(edit rng, 9)
   target = grid.points('O').first() else return
   fight = Fight(room, target)
   limit = rng.between(1, 3)
