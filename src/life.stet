@@ -35,5 +35,14 @@ pub fn lives_with(fight: Fight, board: Board, move: Move, limit: Int) -> Bool {
 }
 
 pub fn can_live(fight: Fight, board: Board, limit: Int) -> Bool {
-  fight.moves.any(move => lives_with(fight, board, move, limit))
+  limit > 0 and fight.moves.any(move => lives_with(fight, board, move, limit))
+}
+
+// The fewest white moves that force two eyes, unless that's more than `limit`.
+pub fn moves_to_live(fight: Fight, board: Board, limit: Int) -> Int? {
+  for count in 1..=limit {
+    if can_live(fight, board, count) { return count }
+  }
+
+  none
 }

@@ -1,4 +1,5 @@
 // Well-known positions for the tests. In each, the stones to capture are the largest white group.
+import ./exercise { Exercise }
 import ./model
 import ./problem { Problem }
 import ./search { Fight }
@@ -10,4 +11,9 @@ pub fn problem(picture: Str, limit: Int) -> Problem? {
   grid = model.grid(picture)
   marked = try grid.points('O').groups().max_by(group => group.count())
   Problem.of(Fight(grid.room(), try marked.first()), grid.board(), limit)
+}
+
+pub fn exercise(picture: Str, limit: Int) -> Exercise {
+  found = problem(picture, limit) else panic("the sample is a problem")
+  Exercise.of(found) else panic("the sample has answers")
 }

@@ -1,0 +1,23 @@
+import ./board { Move }
+import ./samples { three_in_a_row }
+
+fn moves(line: Line) -> List<Move> { line.turns.map(turn => turn.move) }
+
+test "the solution shows White's longest resistance, which may be a pass" {
+  solution = samples.exercise(three_in_a_row, 4).solution
+  expect moves(solution)
+    == [:stone(1), :pass, :stone(0), :stone(2), :stone(1), :stone(0), :stone(1)]
+  expect solution.board.white.is_empty()
+  expect solution.sacrifices().map(turn => turn.number) == [1, 3, 5]
+}
+
+test "White answers each wrong try on the vital point" {
+  refutations = samples.exercise(three_in_a_row, 4).refutations
+  expect refutations.map(moves) == [[:stone(0), :stone(1)], [:stone(2), :stone(1)]]
+}
+
+test "a problem is left out if its wrong tries are merely slow" {
+  // White has one eye whatever happens, but a stone in the lower gap wastes a move.
+  slow = samples.problem(".OX OOX XXX .XX XX", 1) else panic("the capture is the only start")
+  expect Exercise.of(slow) is none
+}
