@@ -16,6 +16,13 @@ pub fn grid(picture: Str) -> Grid {
   Grid { cells }
 }
 
+pub fn grid_of(stones: Board) -> Grid {
+  var cells: [u8; 64] = ['.'; 64]
+  for at in stones.black.list() { cells[at] = 'X' }
+  for at in stones.white.list() { cells[at] = 'O' }
+  Grid { cells }
+}
+
 pub fn board(picture: Str) -> Board { grid(picture).board() }
 
 pub fn Grid.board(self) -> Board { Board { black: @points('X'), white: @points('O') } }

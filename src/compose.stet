@@ -1,0 +1,104 @@
+// Chooses a sheet's exercises from many random corners.
+import parallel
+import random { Rng }
+import ./board { Board }
+import ./corner
+import ./exercise { Exercise }
+import ./points { Points, column_of, point_at, row_of }
+import ./problem { Problem }
+
+// How many moves Black needs. Longer captures are rare in a room this small.
+pub type MoveCount = Int where 1 <= it <= 5
+
+pub type RanOut { limit: MoveCount }
+
+// Only about one corner in 200,000 is a two-move sacrifice, and the batches allow for that.
+const corners_per_batch = 50_000
+const max_batches_per_exercise = 40
+
+fn candidate(seed: u64, index: Int, limit: MoveCount) -> Exercise? {
+  var rng = random.stream(seed, index)
+  arranged = try corner.arrange(edit rng)
+
+  // A black move fills one liberty at most, so this saves a hopeless search.
+  marked = arranged.board.white.joined_to(Points.only(arranged.fight.target))
+  if arranged.board.liberties(marked).count() > limit { return none }
+
+  found = try Exercise.of(try Problem.of(arranged.fight, arranged.board, limit))
+  if found.refutations.size >= 2 { found } else { none }
+}
+
+// How good an exercise is to teach with. It's coarse, so that chance settles the many ties.
+fn appeal(exercise: Exercise) -> Int {
+  solution = exercise.solution
+  merits = [
+    solution.sacrifices().any(turn => turn.number == 1),  // The very first stone is given up.
+    solution.turns[0].captured().is_empty(),  // The start isn't an obvious capture.
+    solution.turns.all(turn => turn.move is :stone(_)),  // White fights to the end.
+    exercise.refutations.all(line => line.diagrams().size == 1),  // Each try fails in one picture.
+    exercise.problem.board.white.groups().size <= 3,  // The corner isn't cluttered.
+  ]
+
+  merits.count(merit => merit)
+}
+
+// Reflects points in the diagonal through the corner.
+fn mirrored(set: Points) -> Points {
+  Points.of(set.list().map(point => point_at(row_of(point), column_of(point))))
+}
+
+fn is_same_position(a: Exercise, b: Exercise) -> Bool {
+  (ours, theirs) = (a.problem.board, b.problem.board)
+  ours == theirs or ours == Board { black: mirrored(theirs.black), white: mirrored(theirs.white) }
+}
+
+// Whether two solutions are played on the same points, so that one would give the other away.
+fn is_same_idea(a: Exercise, b: Exercise) -> Bool {
+  ours = a.solution.turns.map(turn => turn.placed())
+  theirs = b.solution.turns.map(turn => turn.placed())
+  ours == theirs or ours == theirs.map(mirrored)
+}
+
+// A sacrifice counts most, and then an idea that isn't on the sheet yet.
+data Rank { has_sacrifice: Bool, is_new_idea: Bool, appeal: Int }
+
+Rank is Ordered
+
+fn rank(exercise: Exercise, chosen: [Exercise]) -> Rank {
+  Rank {
+    has_sacrifice: not exercise.solution.sacrifices().is_empty(),
+    is_new_idea: not chosen.any(other => is_same_idea(exercise, other)),
+    appeal: appeal(exercise),
+  }
+}
+
+// Searches batches of corners until one has a new sacrifice, and returns the best that it saw.
+fn next_exercise(edit rng: Rng, limit: MoveCount, chosen: [Exercise]) -> Exercise? {
+  var best: Exercise? = none
+  for _ in 0..max_batches_per_exercise {
+    seed = rng.next()
+    for attempt in parallel.filled_by(corners_per_batch, index => candidate(seed, index, limit)) {
+      found = attempt else continue
+      if chosen.any(other => is_same_position(found, other)) { continue }
+      if best is some(rival) and rank(found, chosen) <= rank(rival, chosen) { continue }
+      best = found
+    }
+
+    // A single move leaves no time for a sacrifice.
+    top = best.map(exercise => rank(exercise, chosen)) else continue
+    if top.is_new_idea and (top.has_sacrifice or limit == 1) { break }
+  }
+
+  best
+}
+
+// Makes an exercise of each of these lengths, with no position twice. A seed always gives the same.
+pub fn compose(seed: Int, limits: [MoveCount]) -> List<Exercise> {
+  var rng = random.new(seed), chosen = List<Exercise>()
+  for limit in limits {
+    exercise = next_exercise(edit rng, limit, chosen) else fail RanOut { limit }
+    chosen.push(exercise)
+  }
+
+  chosen
+}

@@ -1,0 +1,61 @@
+import ./line { Line }
+import ./model { Grid }
+import ./samples
+
+// Plays the line again by the model's rules, and returns where it ends.
+fn replay(start: Grid, line: Line) -> Grid {
+  var now = start, previous = start
+  for at, turn in line.turns {
+    move: Int? = if turn.move is :stone(point) { point } else { none }
+    next = now.play(if at % 2 == 0 { 'X' } else { 'O' }, move) else panic("an illegal move")
+    expect next.board() == turn.after
+    expect move is none or next != previous
+    previous = replace(edit now, next)
+  }
+
+  now
+}
+
+test "the model agrees with every answer" {
+  set_time_limit(120s)
+  exercises = compose(each(1, 2), [1, 2, 3, 4])
+  expect exercises.map(exercise => exercise.problem.limit) == [1, 2, 3, 4]
+  for exercise in exercises {
+    problem = exercise.problem
+    start = model.grid_of(problem.board)
+    game = model.game(problem.fight.room, problem.fight.target)
+    expect start.is_legal() and game.winning_starts(start, problem.limit) == [problem.key]
+
+    solution = exercise.solution
+    expect solution.turns[0].move == :stone(problem.key)
+    expect solution.turns.size == 2 * problem.limit - 1
+    expect problem.marked().is_within(replay(start, solution).points('.'))
+    expect solution.sacrifices().is_empty() == (problem.limit == 1)
+
+    tries =
+      problem.fight.room.list().filter(at => at != problem.key and start.play('X', at) is not none)
+    expect exercise.refutations.flat_map(line => line.turns[0].placed().list()).sorted() == tries
+    for line in exercise.refutations { expect game.is_safe_forever(replay(start, line)) }
+  }
+}
+
+test "playing outside the wall changes nothing" {
+  set_time_limit(120s)
+  problem = compose(3, [each(2, 3)])[0].problem
+  anywhere = model.game(Points {}.complement(), problem.fight.target)
+  expect anywhere.winning_starts(model.grid_of(problem.board), problem.limit) == [problem.key]
+}
+
+test "a mirror image counts as the same position and the same idea" {
+  across = samples.exercise(samples.three_in_a_row, 4)
+  down = samples.exercise(".OX .OX .OX OOX XXX", 4)
+  bent = samples.exercise("..OX .OOX OOXX XXX", 4)
+  expect is_same_position(across, down) and is_same_idea(across, down)
+  expect not is_same_position(across, bent) and not is_same_idea(across, bent)
+}
+
+test "a sacrifice outranks everything else" {
+  sacrifice = samples.exercise(samples.three_in_a_row, 4)
+  plain = samples.exercise("..OX O.OX XOOX XXXX", 2)
+  expect rank(sacrifice, chosen: [sacrifice]) > rank(plain, chosen: [sacrifice])
+}
