@@ -1,0 +1,22 @@
+import ./model { grid }
+import ./reader
+import ./samples { three_in_a_row }
+
+test "a position reads back, with a triangle on each marked stone" {
+  board = model.board(three_in_a_row)
+  svg = of_position(board, board.white)
+  expect reader.pictures(svg.text()).map(picture => picture.solid) == [grid(three_in_a_row)]
+  expect svg.text().count("l9 15h-18z") == 5
+}
+
+test "a diagram numbers its stones, and outlines the captured ones" {
+  diagram = samples.exercise(three_in_a_row, 4).solution.diagrams()[0]
+  var picture = copy reader.pictures(of_diagram(diagram, Points {}, []).text())[0]
+  expect picture.numbers == [(1, 1), (3, 0), (4, 2)]
+  expect picture.drawn == grid("XXOOX OOOOX XXXXX")
+  expect picture.solid == grid("..OOX OOOOX XXXXX")
+  expect picture.obeys_the_rules()
+
+  picture.solid = picture.drawn
+  expect not picture.obeys_the_rules()
+}
