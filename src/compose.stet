@@ -21,8 +21,7 @@ fn candidate(seed: u64, index: Int, limit: MoveCount) -> Exercise? {
   arranged = try corner.arrange(edit rng)
 
   // A black move fills one liberty at most, so this saves a hopeless search.
-  marked = arranged.board.white.joined_to(Points.only(arranged.fight.target))
-  if arranged.board.liberties(marked).count() > limit { return none }
+  if arranged.fight.liberty_count(arranged.board) > limit { return none }
 
   found = try Exercise.of(try Problem.of(arranged.fight, arranged.board, limit))
   if found.refutations.size >= 2 { found } else { none }

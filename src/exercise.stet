@@ -22,7 +22,7 @@ pub fn Exercise.of(problem: Problem) -> Exercise? {
   }
 
   // The tries that leave White the fewest liberties are the most tempting, so they come first.
-  refutations.sort_by(line => line.turns[0].after.liberties(problem.marked()).count())
+  refutations.sort_by(line => problem.fight.liberty_count(line.turns[0].after))
   Exercise { problem, solution: try solve(problem), refutations }
 }
 

@@ -38,4 +38,4 @@ pub fn Problem.of(fight: Fight, board: Board, limit: Int) -> Problem? {
 }
 
 // The stones to capture.
-pub fn Problem.marked(self) -> Points { @board.white.joined_to(Points.only(@fight.target)) }
+pub fn Problem.marked(self) -> Points { @fight.group(@board) }

@@ -33,6 +33,11 @@ pub fn Fight.new(room: Points, target: Point) -> Fight {
 
 pub fn Fight.is_won(self, board: Board) -> Bool { not board.white.has(@target) }
 
+// The white stones that are joined to the target.
+pub fn Fight.group(self, board: Board) -> Points { board.white.joined_to(Points.only(@target)) }
+
+pub fn Fight.liberty_count(self, board: Board) -> Int { board.liberties(@group(board)).count() }
+
 // Who may retake a ko at once. In ordinary go, neither side may.
 pub data KoRule { black: Bool, white: Bool }
 
