@@ -1,0 +1,32 @@
+import ./reader
+import ./samples
+
+fn sample_sheet(only: Part?) -> Text {
+  draw([samples.exercise(samples.three_in_a_row, 4)], 7, only)
+}
+
+test "a sheet has the problem, its solution and each wrong try" {
+  svg = sample_sheet(none)
+  expect svg.contains(
+    each("1. Capture in 4 moves", "Solution", "Wrong try A", "Wrong try B", "seed 7")
+  )
+  expect reader.pictures(svg).size == 1 + 3 + 2
+  expect reader.pictures(svg).all(found => found.obeys_the_rules())
+  expect svg.count("class=\"eye\"") == 4
+}
+
+test "the pupils' part gives nothing away" {
+  svg = sample_sheet(:problems)
+  expect reader.pictures(svg).map(found => found.numbers.size) == [0]
+  expect not svg.contains("Solution")
+}
+
+test "the answers can be drawn by themselves" {
+  expect reader.pictures(sample_sheet(:answers)) == reader.pictures(sample_sheet(none))[1..]
+}
+
+test "a row is as tall as its tallest block, and wraps only when it's full" {
+  blocks = [10, 30, 20, 5].map(height => Block { shapes: "", width: problem_width, height })
+  expect flow(blocks[..3], problem_gap).height == 30
+  expect flow(blocks, problem_gap).height == 35
+}
