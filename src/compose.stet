@@ -10,7 +10,7 @@ import ./problem { Problem }
 // How many moves Black needs. Longer captures are rare in a room this small.
 pub type MoveCount = Int where 1 <= it <= 5
 
-pub type RanOut { limit: MoveCount }
+pub data RanOut { made: Int }
 
 // Only about one corner in 200,000 is a two-move sacrifice, and the batches allow for that.
 const corners_per_batch = 50_000
@@ -91,11 +91,11 @@ fn next_exercise(edit rng: Rng, limit: MoveCount, chosen: [Exercise]) -> Exercis
   best
 }
 
-// Makes an exercise of each of these lengths, with no position twice. A seed always gives the same.
-pub fn compose(seed: Int, limits: [MoveCount]) -> List<Exercise> {
+// Makes exercises of the lengths that `limit_of` gives for their indexes, with no position twice.
+pub fn compose(seed: Int, count: Int, limit_of: fn(Int) -> MoveCount) -> List<Exercise> {
   var rng = random.new(seed), chosen = List<Exercise>()
-  for limit in limits {
-    exercise = next_exercise(edit rng, limit, chosen) else fail RanOut { limit }
+  for made in 0..count {
+    exercise = next_exercise(edit rng, limit_of(made), chosen) else fail RanOut { made }
     chosen.push(exercise)
   }
 

@@ -18,7 +18,7 @@ fn replay(start: Grid, line: Line) -> Grid {
 
 test "the model agrees with every answer" {
   set_time_limit(120s)
-  exercises = compose(each(1, 2), [1, 2, 3, 4])
+  exercises = compose(each(1, 2), 4, index => index + 1)
   expect exercises.map(exercise => exercise.problem.limit) == [1, 2, 3, 4]
   for exercise in exercises {
     problem = exercise.problem
@@ -41,7 +41,8 @@ test "the model agrees with every answer" {
 
 test "playing outside the wall changes nothing" {
   set_time_limit(120s)
-  problem = compose(3, [each(2, 3)])[0].problem
+  limit = each(2, 3)
+  problem = compose(3, 1, _ => limit)[0].problem
   anywhere = model.game(Points {}.complement(), problem.fight.target)
   expect anywhere.winning_starts(model.grid_of(problem.board), problem.limit) == [problem.key]
 }
