@@ -14,7 +14,7 @@ fn counted(count: Int, noun: Str) -> Text {
 fn sentence(problem: Problem, line: Line, turn: Turn) -> Text {
   name = "{turn.color.title} {turn.number}"
   if turn.move is :pass { return "{name} is a pass." }
-  if problem.fight.is_won(turn.after) { return "{name} captures the marked stones." }
+  if problem.fight.is_won(turn.after) { return "{name} captures the group." }
   if not turn.captured().is_empty() {
     return "{name} takes {counted(turn.captured().count(), "stone")}."
   }

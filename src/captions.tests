@@ -7,7 +7,7 @@ fn story(problem: Problem, line: Line) -> List<Text> {
 test "a snapback is told as a sacrifice" {
   exercise = samples.exercise(".O..OX XOOOOX ..OOOX OOXXXX XXX", 2, target: 24)
   expect story(exercise.problem, exercise.solution)
-    == ["Black 1 is a sacrifice. White 2 takes one stone.", "Black 3 captures the marked stones."]
+    == ["Black 1 is a sacrifice. White 2 takes one stone.", "Black 3 captures the group."]
 }
 
 test "a stone that's lost in a wrong try isn't called a sacrifice" {

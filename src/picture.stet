@@ -31,11 +31,11 @@ pub const definitions: Html = """
   """
 
 // How a stone is drawn, and the ink for a number or a mark on it.
-table Look       | fill: Str     | dashes: Str | ink: Str {
-  black          | "url(#slate)" | "none"      | "#ffffff"
-  white          | "url(#shell)" | "none"      | "#1c1c1c"
-  captured_black | "#b49b6c"     | "4 4"       | "#1c1c1c"
-  captured_white | "#f4e1b6"     | "4 4"       | "#6b5a3a"
+table Look       | fill: Str     | opacity: F64 | dashes: Str | ink: Str {
+  black          | "url(#slate)" | 1.0          | "none"      | "#ffffff"
+  white          | "url(#shell)" | 1.0          | "none"      | "#1c1c1c"
+  captured_black | "#a39a88"     | 0.8          | "4 4"       | "#000000"
+  captured_white | "#f8ecd2"     | 0.9          | "4 4"       | "#5a4a2c"
 }
 
 table look_of(color: Color, is_on_board: Bool) -> Look {
@@ -62,7 +62,7 @@ fn empty_board() -> Html {
 fn stone(point: Point, look: Look) -> Html {
   """
     <circle class="{look.name}" cx="{x_of(point)}" cy="{y_of(point)}" r="19" fill="{look.fill}"
-      stroke="#2a241a" stroke-width="1.2" stroke-dasharray="{look.dashes}"/>
+      fill-opacity="{look.opacity}" stroke="#2a241a" stroke-dasharray="{look.dashes}"/>
 
     """
 }
@@ -83,7 +83,7 @@ fn numeral(point: Point, look: Look, number: Int) -> Html {
     """
 }
 
-// A tint, through which any stone or number in the eye can still be read.
+// This goes under the stones, so that a black one in the eye still looks black.
 fn eye_tint(eye: Points) -> Html {
   var squares = ""
   for point in eye.list() {
@@ -91,7 +91,7 @@ fn eye_tint(eye: Points) -> Html {
     squares.add("h{spacing}v{spacing}h-{spacing}z")
   }
 
-  "<path class=\"eye\" d=\"{squares}\" fill=\"#1e90ff\" fill-opacity=\"0.42\"/>\n"
+  "<path class=\"eye\" d=\"{squares}\" fill=\"#1e90ff\" fill-opacity=\"0.55\"/>\n"
 }
 
 // The stones of `before`, of which those that are gone from `after` are only outlined.
@@ -122,5 +122,5 @@ pub fn of_diagram(diagram: Diagram, marked: Points, eyes: [Points]) -> Html {
     shapes.push("{stone(point, look)}{numeral(point, look, turn.number)}")
   }
 
-  "{empty_board()}{shapes}{eyes.map(eye_tint)}"
+  "{empty_board()}{eyes.map(eye_tint)}{shapes}"
 }

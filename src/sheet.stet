@@ -73,15 +73,16 @@ fn stack(blocks: [Block], width: Int = content_width) -> Block {
 
 // Sets blocks side by side, and starts a new row when the next one doesn't fit.
 fn flow(blocks: [Block], gap: Int) -> Block {
-  var shapes = List<Html>(), x = 0, top = 0, bottom = 0
+  var shapes = List<Html>(), x = 0, top = 0, right = 0, bottom = 0
   for block in blocks {
     if x + block.width > content_width { (x, top) = (0, bottom) }
     shapes.push(block.at(x, top))
-    x += block.width + gap
+    right = max(right, x + block.width)
     bottom = max(bottom, top + block.height)
+    x += block.width + gap
   }
 
-  Block { shapes: "{shapes}", height: bottom }
+  Block { shapes: "{shapes}", width: right, height: bottom }
 }
 
 fn heading(index: Int, problem: Problem) -> Block {
@@ -118,27 +119,30 @@ fn variation(problem: Problem, line: Line, style: Style, label: Str) -> Block {
     stack([corner, space(6), caption, space(16)], diagram_width)
   })
 
-  width = frames.size * (diagram_width + diagram_gap) - diagram_gap
-  stack(
-    [text(style, label, 22), rule(width, style.ink, "none", 7), flow(frames, diagram_gap)],
-    width,
-  )
+  strip = flow(frames, diagram_gap)
+  stack([text(style, label, 22), rule(strip.width, style.ink, "none", 7), strip], strip.width)
+}
+
+// The wrong tries stay together, beside the solution if they all fit there, or else below it.
+fn answer(exercise: Exercise) -> Block {
+  var tries = List<Block>()
+  for at, line in exercise.refutations {
+    tries.push(variation(exercise.problem, line, :wrong, "Wrong try {Char(u8('A') + u8(at))}"))
+  }
+
+  solution = variation(exercise.problem, exercise.solution, :right, "Solution")
+  flow([solution, flow(tries, diagram_gap)], diagram_gap)
 }
 
 fn answers_part(exercises: [Exercise]) -> Block {
   var blocks: List<Block> = [
     text(:body, "Play the numbered stones in order. A dashed stone has been captured.", 25),
-    text(:body, "A group in atari has just one empty neighboring point left.", 25),
+    text(:body, "Atari is a move that leaves a group just one empty neighboring point.", 25),
     text(:body, "Blue shows White’s eyes. A group with two eyes can never be captured.", 50),
   ]
 
   for index, exercise in exercises {
-    var strips: List<Block> = [variation(exercise.problem, exercise.solution, :right, "Solution")]
-    for at, line in exercise.refutations {
-      strips.push(variation(exercise.problem, line, :wrong, "Wrong try {Char(u8('A') + u8(at))}"))
-    }
-
-    blocks.push(stack([heading(index, exercise.problem), flow(strips, diagram_gap), space(18)]))
+    blocks.push(stack([heading(index, exercise.problem), answer(exercise), space(18)]))
   }
 
   stack(blocks)

@@ -29,4 +29,5 @@ test "a row is as tall as its tallest block, and wraps only when it's full" {
   blocks = [10, 30, 20, 5].map(height => Block { shapes: "", width: problem_width, height })
   expect flow(blocks[..3], problem_gap).height == 30
   expect flow(blocks, problem_gap).height == 35
+  expect flow(blocks[..1], problem_gap).width == problem_width
 }
