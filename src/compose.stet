@@ -24,7 +24,12 @@ fn candidate(seed: u64, index: Int, limit: MoveCount) -> Exercise? {
   if arranged.fight.liberty_count(arranged.board) > limit { return none }
 
   found = try Exercise.of(try Problem.of(arranged.fight, arranged.board, limit))
-  if found.refutations.size >= 2 { found } else { none }
+  if suits_beginners(found) { found } else { none }
+}
+
+// There has to be a real choice, and each wrong one has to fail in a single picture.
+fn suits_beginners(exercise: Exercise) -> Bool {
+  exercise.refutations.size >= 2 and exercise.refutations.all(line => line.diagrams().size == 1)
 }
 
 // How good an exercise is to teach with. It's coarse, so that chance settles the many ties.
@@ -32,10 +37,9 @@ fn appeal(exercise: Exercise) -> Int {
   solution = exercise.solution
   merits = [
     solution.sacrifices().any(turn => turn.number == 1),  // The very first stone is given up.
-    solution.turns[0].captured().is_empty(),  // The start isn't an obvious capture.
-    solution.turns.all(turn => turn.move is :stone(_)),  // White fights to the end.
-    exercise.refutations.all(line => line.diagrams().size == 1),  // Each try fails in one picture.
-    exercise.problem.board.white.groups().size <= 3,  // The corner isn't cluttered.
+    solution.turns[0].captured().is_empty(),              // The start isn't an obvious capture.
+    solution.turns.all(turn => turn.move is :stone(_)),   // White fights to the end.
+    exercise.problem.board.white.groups().size <= 3,      // The corner isn't cluttered.
   ]
 
   merits.count(merit => merit)

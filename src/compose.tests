@@ -35,7 +35,10 @@ test "the model agrees with every answer" {
     tries =
       problem.fight.room.list().filter(at => at != problem.key and start.play('X', at) is not none)
     expect exercise.refutations.flat_map(line => line.turns[0].placed().list()).sorted() == tries
-    for line in exercise.refutations { expect game.is_safe_forever(replay(start, line)) }
+    for line in exercise.refutations {
+      expect game.is_safe_forever(replay(start, line))
+      expect line.diagrams().size == 1
+    }
   }
 }
 
