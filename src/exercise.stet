@@ -11,6 +11,10 @@ pub type Exercise {
   pub readonly solution: Line,
   pub readonly refutations: List<Line>,
 }
+  // The solution that's shown starts with the key, and captures on the last move that's allowed.
+  claim @solution.start == @problem.board and @solution.turns.size == 2 * @problem.limit - 1
+  claim @solution.turns.size > 0 and @solution.turns[0].move == :stone(@problem.key)
+  claim not @solution.board.white.has(@problem.fight.target)
 
 // Returns none if a wrong try is merely slow, or if an answer can't be shown without a ko.
 pub fn Exercise.of(problem: Problem) -> Exercise? {
@@ -23,7 +27,17 @@ pub fn Exercise.of(problem: Problem) -> Exercise? {
 
   // The tries that leave White the fewest liberties are the most tempting, so they come first.
   refutations.sort_by(line => problem.fight.liberty_count(line.turns[0].after))
-  Exercise { problem, solution: try solve(problem), refutations }
+
+  solution = try solve(problem)
+  if not is_solution(problem, solution) { panic("the line doesn't solve the problem") }
+  Exercise { problem, solution, refutations }
+}
+
+fn is_solution(problem: Problem, line: Line) -> Bool {
+  line.start == problem.board
+    and line.turns.size == 2 * problem.limit - 1
+    and line.turns[0].move == :stone(problem.key)
+    and problem.fight.is_won(line.board)
 }
 
 // Extends the line by the most natural of the moves that are good enough. That's a stone rather

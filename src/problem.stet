@@ -1,7 +1,7 @@
 // What makes a position a problem.
 import ./board { Board, Move }
 import ./points { Point, Points }
-import ./search { Fight }
+import ./search { Fight, follows, ordinary_ko }
 
 // Black is to play, and to capture within `limit` black moves. `key` is the way to start.
 pub type Problem {
@@ -35,6 +35,17 @@ pub fn Problem.of(fight: Fight, board: Board, limit: Int) -> Problem? {
   }
 
   Problem { fight, board, limit, key }
+}
+
+// In ordinary go, a pupil who finds a start that works is never told that it's wrong, and one who
+// plays the key can't be stopped.
+pub proof fn pupil_is_judged_fairly(problem: Problem, start: Move) {
+  claim problem.fight.forces(ordinary_ko, problem.board, problem.board, start, problem.limit)
+    == (start == :stone(problem.key))
+
+  prove problem.board.play(:white, :pass) == problem.board
+  prove follows(problem.board, :white, problem.board)
+  prove problem.fight.is_certain(problem.board, start, problem.limit, start == :stone(problem.key))
 }
 
 // The stones to capture.

@@ -38,8 +38,10 @@ pub fn Fight.group(self, board: Board) -> Points { board.white.joined_to(Points.
 
 pub fn Fight.liberty_count(self, board: Board) -> Int { board.liberties(@group(board)).count() }
 
-// Who may retake a ko at once. In ordinary go, neither side may.
+// Who may retake a ko at once.
 pub data KoRule { black: Bool, white: Bool }
+
+pub const ordinary_ko = KoRule { black: false, white: false }
 
 // The board after a move, given the board as it was before the opponent's last move.
 spec fn outcome(rule: KoRule, previous: Board, board: Board, color: Color, move: Move) -> Board? {
