@@ -11,4 +11,15 @@
 3. Every diagram obeys the rules of capture: a group goes when it has no empty neighboring point, and only then.
 4. No answer depends on who may retake a ko.
 5. Whichever wrong stone a pupil tries inside the wall, the sheet shows an answer that really saves White.
-6. The wall can't be captured.
+6. White can't capture the wall in the moves that a problem lasts.
+
+## Other rules
+- Black always moves first, in the top left corner. The room inside the wall is at most 5 points by 4, and has three to six empty points.
+- The marked stones are one group of at least two. Suicide is illegal.
+- A problem has at least two wrong tries. Each has to let White force two eyes within three white moves, in one diagram. A position with a try that's merely slow, or that ends in a standoff (seki), is left out.
+- A solution shows White's longest resistance. White passes only when no stone, short of taking a ko, would hold out as long.
+- A position is left out if one of its answers can't be shown without taking a ko.
+- A solution goes on in a new diagram whenever a stone is played on a point that was just cleared. Captured stones are drawn dashed.
+- Wrong tries that leave the marked stones the fewest liberties come first.
+- A sacrifice is a stone that Black plays in the solution and White then takes. A problem of two or more moves lacks one only if two million random corners held no new problem with one.
+- No position appears twice on a sheet, even mirrored. If no new one can be found, the program fails and writes nothing.
