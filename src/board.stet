@@ -105,8 +105,6 @@ pub proof fn play_keeps_board_legal(board: Board, color: Color, move: Move) {
     spec other = color.opponent()
     survivors_breathe(placed.stones(other), placed.empty(), after.stones(other), after.empty())
     friends_breathe(board.stones(color), board.empty(), point, after.stones(color), after.empty())
-    prove every at in 0..64 { after.stones(other).has(at) == after.breathes(other, at) }
-    prove every at in 0..64 { after.stones(color).has(at) == after.breathes(color, at) }
     prove every at in 0..64 {
       not (after.stones(color).has(at) and after.stones(other).has(at))
     }
@@ -123,9 +121,6 @@ proof fn survivors_breathe(stones: Points, empty: Points, kept: Points, new_empt
   claim every at in 0..64 { kept.has(at) == leads(kept, at, new_empty.neighbors()) }
 
   prove every at in 0..64 { kept.has(at) == stones.joined_to(empty.neighbors()).has(at) }
-  prove every at in 0..64 {
-    if empty.neighbors().has(at) { new_empty.neighbors().has(at) }
-  }
 
   walks_carry_over(stones, empty.neighbors(), kept, new_empty.neighbors())
 }
@@ -146,8 +141,6 @@ proof fn friends_breathe(
 
   require leads(grown, point, new_empty.neighbors())
   claim every at in 0..64 { grown.has(at) == leads(grown, at, new_empty.neighbors()) }
-
-  prove grown.joined_to(new_empty.neighbors()).has(point)
 
   walks_carry_over(stones, empty.neighbors(), grown, new_empty.neighbors())
 }

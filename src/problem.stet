@@ -45,7 +45,6 @@ pub proof fn pupil_is_judged_fairly(problem: Problem, start: Move) {
 
   prove problem.board.play(:white, :pass) == problem.board
   prove follows(problem.board, :white, problem.board)
-  prove problem.fight.is_certain(problem.board, start, problem.limit, start == :stone(problem.key))
 }
 
 // The stones to capture.

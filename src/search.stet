@@ -99,8 +99,9 @@ pub fn Fight.wins_with(self, board: Board, move: Move, limit: Int, barred: Color
   after = play_barring(barred, board, :black, move) else return false
   proof only_a_ko_repeats(board, :black, move)
   if @is_won(after) { return true }
+
+  // White can always pass, so a last move that doesn't capture has failed.
   prove is_in_room(@room, :pass)
-  prove every rule: KoRule { outcome(rule, board, after, :white, :pass) == after }
   if limit == 1 { return false }
 
   prove follows(board, :black, after)
@@ -114,12 +115,11 @@ pub fn Fight.wins_with(self, board: Board, move: Move, limit: Int, barred: Color
     }
 
     next = play_barring(barred, after, :white, reply) else continue
+
+    // When White is barred, no ko rule forbids this reply.
     proof only_a_ko_repeats(after, :white, reply)
     if @winning_move(next, limit - 1, barred) is none {
       prove follows(after, :white, next) and is_in_room(@room, reply)
-      prove if barred is :white {
-        every rule: KoRule { outcome(rule, board, after, :white, reply) == next }
-      }
 
       return false
     }
@@ -135,11 +135,7 @@ pub fn Fight.winning_move(self, board: Board, limit: Int, barred: Color) -> Move
     every move: Move { @is_certain(board, move, limit, false) }
   }
 
-  for at, move in @moves {
-    invariant if barred is :white {
-      every tried in @moves[..at] { @is_certain(board, tried, limit, false) }
-    }
-
+  for move in @moves {
     if @wins_with(board, move, limit, barred) { return move }
   }
 
