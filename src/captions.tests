@@ -5,7 +5,7 @@ fn story(problem: Problem, line: Line) -> List<Text> {
 }
 
 test "a snapback is told as a sacrifice" {
-  exercise = samples.exercise(".O..OX XOOOOX ..OOOX OOXXXX XXX", 2, target: 24)
+  exercise = samples.snapback()
   expect story(exercise.problem, exercise.solution)
     == ["Black 1 is a sacrifice. White 2 takes one stone.", "Black 3 captures the group."]
 }

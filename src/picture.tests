@@ -6,7 +6,7 @@ test "a position reads back, with a triangle on each marked stone" {
   board = model.board(three_in_a_row)
   svg = of_position(board, board.white)
   expect reader.pictures(svg.text()).map(picture => picture.solid) == [grid(three_in_a_row)]
-  expect svg.text().count("l9 15h-18z") == 5
+  expect reader.pictures(svg.text())[0].marked == [3, 8, 9, 10, 11]
 }
 
 test "a diagram numbers its stones, and outlines the captured ones" {

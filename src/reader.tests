@@ -1,31 +1,61 @@
 // Reads pictures back from SVG, as a pupil would see them.
 import ./model { Grid }
 
-// `solid` has the stones on the board, and `drawn` has the outlined ones too.
-pub data Picture { solid: Grid, drawn: Grid, numbers: List<(Int, Int)> = [] }
+// `solid` has the stones on the board, and `drawn` has the outlined ones too. `marked` has the
+// points with a triangle, and `tinted` those that are blue, both in order.
+pub data Picture {
+  solid: Grid,
+  drawn: Grid,
+  numbers: List<(Int, Int)> = [],
+  marked: List<Int> = [],
+  tinted: List<Int> = [],
+}
 
 fn attribute(element: Str, name: Str) -> Str? { (try element.cut_text(" {name}=\"").1).cut('"').0 }
 
-fn coordinate(element: Str, name: Str) -> Int {
-  pixels = attribute(element, name)?.to_int() else panic("the element has no such number")
-  (pixels - 28) / 40
+fn number_in(text: Str?) -> Int { text?.to_int() else panic("the element has no such number") }
+
+// The point whose lines cross exactly here, on a board that the picture shows.
+fn point_under(x: Int, y: Int) -> Int {
+  (column, row) = ((x - 28) / 40, (y - 28) / 40)
+  expect (x, y) == (28 + column * 40, 28 + row * 40) and 0 <= column < 7 and 0 <= row < 6
+  row * 8 + column
+}
+
+fn center(element: Str, x: Str, y: Str) -> Int {
+  point_under(number_in(attribute(element, x)), number_in(attribute(element, y)))
+}
+
+// Where a path starts each of its copies of this outline.
+fn starts(element: Str, outline: Str) -> List<(Int, Int)> {
+  shapes = attribute(element, "d") else return []
+  shapes.split('M').filter_map(shape => {
+    (x, y) = (try shape.strip_suffix(outline)).cut(' ')
+    (number_in(x), number_in(y))
+  })
 }
 
 fn read_picture(svg: Str) -> Picture {
   var picture = Picture { solid: model.grid(""), drawn: model.grid("") }
   for element in svg.split('<') {
+    for (x, y) in starts(element, "l9 15h-18z") { picture.marked.push(point_under(x, y + 10)) }
+    for (x, y) in starts(element, "h40v40h-40z") {
+      picture.tinted.push(point_under(x + 20, y + 20))
+    }
+
     class = attribute(element, "class") else continue
     if class == "number" {
-      number = element.cut('>').1?.to_int() else panic("the label isn't a number")
-      picture.numbers.push((number, coordinate(element, "y") * 8 + coordinate(element, "x")))
+      picture.numbers.push((number_in(element.cut('>').1), center(element, "x", "y")))
     } else if element.starts_with("circle") {
-      at = coordinate(element, "cy") * 8 + coordinate(element, "cx")
+      at = center(element, "cx", "cy")
       expect picture.drawn.cells[at] == '.'
       picture.drawn.cells[at] = if class.ends_with("black") { 'X' } else { 'O' }
       if not class.starts_with("captured") { picture.solid.cells[at] = picture.drawn.cells[at] }
     }
   }
 
+  picture.marked.sort()
+  picture.tinted.sort()
   picture
 }
 

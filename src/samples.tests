@@ -19,3 +19,6 @@ pub fn exercise(picture: Str, limit: Int, target: Point? = none) -> Exercise {
   found = problem(picture, limit, target) else panic("the sample is a problem")
   Exercise.of(found) else panic("the sample has answers")
 }
+
+// The two stones at the bottom left are the ones to capture, before they join White's main group.
+pub fn snapback() -> Exercise { exercise(".O..OX XOOOOX ..OOOX OOXXXX XXX", 2, target: 24) }

@@ -15,6 +15,17 @@ test "a sheet has the problem, its solution and each wrong try" {
   expect svg.count("class=\"eye\"") == 4
 }
 
+test "every picture has triangles on the stones to capture, and on no others" {
+  pictures = reader.pictures(draw([samples.snapback()], 7, none))
+  expect pictures[0].solid.points('O').count() == 11
+  for found in pictures { expect found.marked == [24, 25] }
+}
+
+test "the blue is on White's eyes, and only where White has lived" {
+  expect reader.pictures(sample_sheet(none)).map(found => found.tinted)
+    == [[], [], [], [], [0, 2], [0, 2]]
+}
+
 test "the pupils' part gives nothing away" {
   svg = sample_sheet(:problems)
   expect reader.pictures(svg).map(found => found.numbers.size) == [0]
