@@ -50,6 +50,21 @@ test "playing outside the wall changes nothing" {
   expect anywhere.winning_starts(model.grid_of(problem.board), problem.limit) == [problem.key]
 }
 
+test "a problem needs at least two wrong tries" {
+  no_try = samples.exercise(".OX.OX O.OOOX XXXXXX", 2, target: 4)
+  one_try = samples.exercise("..OOOX OOXXXX .OX OOX XXX", 1, target: 2)
+  two_tries = samples.exercise(samples.three_in_a_row, 4)
+  exercises = [no_try, one_try, two_tries]
+  expect exercises.map(exercise => exercise.refutations.size) == [0, 1, 2]
+  expect exercises.map(suits_beginners) == [false, false, true]
+}
+
+test "a problem is left out if even one wrong try needs a second diagram" {
+  exercise = samples.exercise("XXOX O.OX ..OX OOXX XXXX", 2, target: 24)
+  expect exercise.refutations.map(line => line.diagrams().size) == [1, 2]
+  expect not suits_beginners(exercise)
+}
+
 test "a mirror image counts as the same position and the same idea" {
   across = samples.exercise(samples.three_in_a_row, 4)
   down = samples.exercise(".OX .OX .OX OOX XXX", 4)

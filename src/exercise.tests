@@ -16,6 +16,12 @@ test "White answers each wrong try on the vital point" {
   expect refutations.map(moves) == [[:stone(0), :stone(1)], [:stone(2), :stone(1)]]
 }
 
+test "the tries that leave the fewest liberties come first, and ties go in reading order" {
+  // A stone on 2 or 9 leaves the marked stones two liberties, and one in the corner leaves three.
+  refutations = samples.exercise(".O.X ..OX OOOX XXXX", 4, target: 10).refutations
+  expect refutations.map(line => moves(line)[0]) == [:stone(2), :stone(9), :stone(0)]
+}
+
 test "a problem is left out if its wrong tries are merely slow" {
   // White has one eye whatever happens, but a stone in the lower gap wastes a move.
   slow = samples.problem(".OX OOX XXX .XX XX", 1) else panic("the capture is the only start")
