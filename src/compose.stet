@@ -12,9 +12,11 @@ pub type MoveCount = Int where 1 <= it <= 5
 
 pub data RanOut { made: Int }
 
-// Only about one corner in 200,000 is a two-move sacrifice, and the batches allow for that.
-const corners_per_batch = 50_000
-const max_batches_per_exercise = 40
+// How many random corners to try for each exercise, before settling for the best or giving up.
+pub data Effort { corners_per_batch: Size, max_batches: Size }
+
+// Only about one corner in 200,000 is a two-move sacrifice, and this allows for that.
+pub const full_effort = Effort { corners_per_batch: 50_000, max_batches: 40 }
 
 fn candidate(seed: u64, index: Int, limit: MoveCount) -> Exercise? {
   var rng = random.stream(seed, index)
@@ -76,11 +78,16 @@ fn rank(exercise: Exercise, chosen: [Exercise]) -> Rank {
 }
 
 // Searches batches of corners until one has a new sacrifice, and returns the best that it saw.
-fn next_exercise(edit rng: Rng, limit: MoveCount, chosen: [Exercise]) -> Exercise? {
+fn next_exercise(edit rng: Rng, effort: Effort, limit: MoveCount, chosen: [Exercise]) -> Exercise? {
+  claim if result is some(found) {
+    every other in chosen { not is_same_position(found, other) }
+  }
+
   var best: Exercise? = none
-  for _ in 0..max_batches_per_exercise {
+  for _ in 0..effort.max_batches {
     seed = rng.next()
-    for attempt in parallel.filled_by(corners_per_batch, index => candidate(seed, index, limit)) {
+    batch = parallel.filled_by(effort.corners_per_batch, index => candidate(seed, index, limit))
+    for attempt in batch {
       found = attempt else continue
       if chosen.any(other => is_same_position(found, other)) { continue }
       if best is some(rival) and rank(found, chosen) <= rank(rival, chosen) { continue }
@@ -96,10 +103,21 @@ fn next_exercise(edit rng: Rng, limit: MoveCount, chosen: [Exercise]) -> Exercis
 }
 
 // Makes exercises of the lengths that `limit_of` gives for their indexes, with no position twice.
-pub fn compose(seed: Int, count: Int, limit_of: fn(Int) -> MoveCount) -> List<Exercise> {
+pub fn compose(
+  seed: Int,
+  count: Int,
+  effort: Effort,
+  limit_of: fn(Int) -> MoveCount,
+) -> List<Exercise> {
+  claim if succeeds {
+    result.size == max(count, 0) and every at, exercise in result {
+      every earlier in result[..at] { not is_same_position(exercise, earlier) }
+    }
+  }
+
   var rng = random.new(seed), chosen = List<Exercise>()
   for made in 0..count {
-    exercise = next_exercise(edit rng, limit_of(made), chosen) else fail RanOut { made }
+    exercise = next_exercise(edit rng, effort, limit_of(made), chosen) else fail RanOut { made }
     chosen.push(exercise)
   }
 

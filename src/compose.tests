@@ -18,7 +18,7 @@ fn replay(start: Grid, line: Line) -> Grid {
 
 test "the model agrees with every answer" {
   set_time_limit(120s)
-  exercises = compose(each(1, 2), 4, index => index + 1)
+  exercises = compose(each(1, 2), 4, full_effort, index => index + 1)
   expect exercises.map(exercise => exercise.problem.limit) == [1, 2, 3, 4]
   for exercise in exercises {
     problem = exercise.problem
@@ -45,7 +45,7 @@ test "the model agrees with every answer" {
 test "playing outside the wall changes nothing" {
   set_time_limit(120s)
   limit = each(2, 3)
-  problem = compose(3, 1, _ => limit)[0].problem
+  problem = compose(3, 1, full_effort, _ => limit)[0].problem
   anywhere = model.game(Points {}.complement(), problem.fight.target)
   expect anywhere.winning_starts(model.grid_of(problem.board), problem.limit) == [problem.key]
 }
@@ -71,6 +71,20 @@ test "a mirror image counts as the same position and the same idea" {
   bent = samples.exercise("..OX .OOX OOXX XXX", 4)
   expect is_same_position(across, down) and is_same_idea(across, down)
   expect not is_same_position(across, bent) and not is_same_idea(across, bent)
+}
+
+test "a position that's on the sheet isn't chosen again, even if there's nothing else" {
+  // Each call looks at the same few corners, so the problems among them are used up one by one.
+  brief = Effort { corners_per_batch: 500, max_batches: 1 }
+  var chosen = List<Exercise>()
+  loop {
+    var rng = random.new(1)
+    found = next_exercise(edit rng, brief, 4, chosen) else break
+    expect not chosen.any(other => other.problem.board == found.problem.board)
+    chosen.push(found)
+  }
+
+  expect chosen.size >= 2
 }
 
 test "a sacrifice outranks everything else" {

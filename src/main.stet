@@ -1,7 +1,7 @@
 // The command, which prints or saves a sheet of go problems.
 import cli
 import io
-import ./compose { MoveCount }
+import ./compose { Effort, MoveCount }
 import ./sheet
 
 type ProblemCount = Int where it >= 1
@@ -20,10 +20,23 @@ Options is cli.Cli { count as "-n --count", only as "--only", out as "-o --out" 
 // Unless a length is asked for, each third of the sheet is a move longer than the last.
 fn Options.limit_of(self, index: Int) -> MoveCount { @moves else (2 + 3 * index / @count) }
 
-fn main() -> u8 {
+fn main() -> u8 { make_sheet(compose.full_effort) }
+
+fn make_sheet(effort: Effort) -> u8 {
+  // If the problems run out, that's reported, and no sheet is printed or saved.
+  claim if compose.compose failed _ { result == 1 }
+  claim before io.save_or_print(_, _) { compose.compose returned _ }
+  claim never uses files except [io.save_or_print]
+  claim never uses Stdout except [io.save_or_print, cli.read, cli.report]
+
   options = cli.read<Options>("cornered") catch e { return cli.report(e) }
   seed = options.seed else Random.below(1_000_000)
-  exercises = compose.compose(seed, options.count, index => options.limit_of(index)) catch e {
+  exercises = compose.compose(
+    seed,
+    options.count,
+    effort,
+    index => options.limit_of(index),
+  ) catch e {
     return io.report(1, "cornered: ran out of new problems after {e.made}, so ask for fewer")
   }
 

@@ -1,5 +1,5 @@
 // These tests run the real main on a simulated machine.
-import server/scenarios { CommandResult, read_file, run_command }
+import server/scenarios { CommandResult, read_file, run_command, write_file }
 import ./reader
 
 fn with_tool(scene: fn()) { scenarios.run(main, autostart: false, scene) }
@@ -51,5 +51,27 @@ test "a sheet that can't be saved is reported" with scenarios {
   with_tool(() => {
     run = run_command("-n 1 --moves 1 -o missing/sheet.svg")
     expect run.exit_code == 3 and run.stderr.contains("couldn't write the sheet")
+  })
+}
+
+// The real search would take too long to run out, so this one gives up after a few hundred corners.
+fn impatient_main() -> u8 {
+  make_sheet(Effort { corners_per_batch: 200, max_batches: 2 })
+}
+
+test "running out of problems is reported, and nothing is written" with scenarios {
+  destination = each("", " -o new.svg", " -o old.svg")
+  scenarios.run(impatient_main, autostart: false, () => {
+    write_file("old.svg", "last week's sheet")
+    expect run_command("-n 100 --moves 4 --seed 1{destination}") == CommandResult {
+      exit_code: 1,
+      stderr: "cornered: ran out of new problems after 22, so ask for fewer\n",
+    }
+
+    expect read_file("new.svg") is none and read_file("old.svg") == "last week's sheet"
+
+    // Asking for as many as it did find works.
+    run = run_command("-n 22 --moves 4 --seed 1 --only problems")
+    expect run.exit_code == 0 and reader.pictures(run.stdout).size == 22
   })
 }
