@@ -1,4 +1,5 @@
 // A problem with its answers: the solution, and White's reply to each wrong try.
+import ./board { Move }
 import ./life
 import ./line { Line, Turn }
 import ./problem { Problem }
@@ -11,10 +12,30 @@ pub type Exercise {
   pub readonly solution: Line,
   pub readonly refutations: List<Line>,
 }
-  // The solution that's shown starts with the key, and captures on the last move that's allowed.
-  claim @solution.start == @problem.board and @solution.turns.size == 2 * @problem.limit - 1
-  claim @solution.turns.size > 0 and @solution.turns[0].move == :stone(@problem.key)
-  claim not @solution.board.white.has(@problem.fight.target)
+  claim is_solution(@problem, @solution)
+
+// A solution starts with the key, and captures on the last move that's allowed. Neither side goes
+// wrong on the way.
+pub spec fn is_solution(problem: Problem, line: Line) -> Bool {
+  line.start == problem.board
+    and line.turns.size > 0
+    and line.turns.size == 2 * problem.limit - 1
+    and line.turns[0].move == :stone(problem.key)
+    and not line.board.white.has(problem.fight.target)
+    and every turn in line.turns { is_best_play(problem, turn) }
+}
+
+// A black move has to force the capture in the moves that are left, and after a white one Black has
+// to need them all. Both hold under every ko rule.
+pub spec fn is_best_play(problem: Problem, turn: Turn) -> Bool {
+  opaque
+  left = problem.limit - turn.number / 2
+  if turn.color is :black {
+    return problem.fight.is_certain(turn.before, turn.move, left, true)
+  }
+
+  every move: Move { problem.fight.is_certain(turn.after, move, left - 1, false) }
+}
 
 // Returns none if a wrong try is merely slow, or if an answer can't be shown without a ko.
 pub fn Exercise.of(problem: Problem) -> Exercise? {
@@ -28,23 +49,19 @@ pub fn Exercise.of(problem: Problem) -> Exercise? {
   // The tries that leave White the fewest liberties are the most tempting, so they come first.
   refutations.sort_by(line => problem.fight.liberty_count(line.turns[0].after))
 
-  solution = try solve(problem)
-  if not is_solution(problem, solution) { panic("the line doesn't solve the problem") }
-  Exercise { problem, solution, refutations }
-}
-
-fn is_solution(problem: Problem, line: Line) -> Bool {
-  line.start == problem.board
-    and line.turns.size == 2 * problem.limit - 1
-    and line.turns[0].move == :stone(problem.key)
-    and problem.fight.is_won(line.board)
+  Exercise { problem, solution: try solve(problem), refutations }
 }
 
 // Extends the line by the most natural of the moves that are good enough. That's a stone rather
 // than a pass, then the largest capture, and then the point that the problem is about.
 fn continued(problem: Problem, line: Line, is_good: fn(Turn) -> Bool) -> Line? {
+  claim if result is some(next) { next.continues(line) and is_good(next.last_turn()) }
+
   options = problem.fight.moves.filter_map(move => line.then(move))
-  options.filter(next => is_good(next.last_turn())).max_by(next => {
+  prove every next in options { next.continues(line) }
+  good = options.filter(next => is_good(next.last_turn()))
+  prove every next in good { next.continues(line) }
+  good.max_by(next => {
     turn = next.last_turn()
     (turn.move is :stone(_), turn.captured().count(), turn.move == :stone(problem.key))
   })
@@ -52,17 +69,30 @@ fn continued(problem: Problem, line: Line, is_good: fn(Turn) -> Bool) -> Line? {
 
 // The capture against White's longest resistance.
 fn solve(problem: Problem) -> Line? {
+  claim if result is some(line) { is_solution(problem, line) }
+
   fight = problem.fight
   var line = try Line(problem).then(:stone(problem.key))
   for left in reverse 1..problem.limit {
+    invariant line.start == problem.board and line.turns.size == 2 * (problem.limit - left) + 1
+    invariant line.turns[0].move == :stone(problem.key)
+    invariant every turn in line.turns { is_best_play(problem, turn) }
+
     defended = try continued(problem, line, turn => {
       fight.winning_move(turn.after, left - 1, barred: :white) is none
     })
 
+    prove every move: Move { fight.is_certain(defended.board, move, left - 1, false) }
+    prove is_best_play(problem, defended.last_turn())
     wins = fight.moves.filter(move => fight.wins_with(defended.board, move, left, barred: :black))
+    prove every move in wins { fight.is_certain(defended.board, move, left, true) }
     line = try continued(problem, defended, turn => wins.has(turn.move))
+    prove line.last_turn().before == defended.board
+    prove is_best_play(problem, line.last_turn())
   }
 
+  prove is_best_play(problem, line.last_turn())
+  proof fight.last_move_captures(line.last_turn().before, line.last_turn().move)
   line
 }
 

@@ -36,8 +36,18 @@ pub fn Line.new(problem: Problem) -> Line {
   Line { start: problem.board, turns: [], board: problem.board }
 }
 
+// Whether this line is `shorter` with one more move.
+pub spec fn Line.continues(self, shorter: Line) -> Bool {
+  opaque
+  @start == shorter.start
+    and @turns.size == shorter.turns.size + 1
+    and every at, turn in shorter.turns { @turns[at] == turn }
+}
+
 // Returns this line with one more move, or none if that move is illegal or takes a ko.
 pub fn Line.then(self, move: Move) -> Line? {
+  claim if result is some(longer) { longer.continues(self) and longer.last_turn().move == move }
+
   color: Color = if @turns.size % 2 == 0 { :black } else { :white }
   after = try @board.play(color, move)
   if takes_ko(@board, color, after) { return none }

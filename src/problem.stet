@@ -12,6 +12,7 @@ pub type Problem {
 }
   // The stones obey the rules of capture, and there's a white group to take.
   claim @board.all_breathe() and @board.white.has(@fight.target)
+  claim @limit >= 1
   // Under every ko rule, the key forces the capture in time, and no other stone or pass does.
   claim every move: Move {
     @fight.is_certain(@board, move, @limit, move == :stone(@key))

@@ -150,3 +150,14 @@ proof fn only_a_ko_repeats(board: Board, color: Color, move: Move) {
     takes_ko(board, color, after)
   }
 }
+
+// With no moves to spare, a move only forces the capture by making it.
+pub proof fn Fight.last_move_captures(self, board: Board, move: Move) {
+  require @is_certain(board, move, 1, true)
+  claim board.play(:black, move) is some(after) and not after.white.has(@target)
+
+  prove board.play(:white, :pass) == board
+  prove follows(board, :white, board)
+  prove @forces(ordinary_ko, board, board, move, 1)
+  prove is_in_room(@room, :pass)
+}
