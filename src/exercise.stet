@@ -3,6 +3,7 @@ import ./board { Move }
 import ./life
 import ./line { Line, Turn }
 import ./problem { Problem }
+import ./search { is_in_room }
 
 // A beginner should be able to see why a try fails, so White has to have two eyes this soon.
 const max_moves_to_live = 3
@@ -13,14 +14,26 @@ pub type Exercise {
   pub readonly refutations: List<Line>,
 }
   claim is_solution(@problem, @solution)
+  // Every wrong try has a line that starts with it, and no other move has.
+  claim every move: Move {
+    is_wrong_try(@problem, move) == any line in @refutations { line.opens_with(move) }
+  }
+
+// A legal first stone inside the wall, other than the key.
+pub spec fn is_wrong_try(problem: Problem, move: Move) -> Bool {
+  opaque
+  move is :stone(_)
+    and move != :stone(problem.key)
+    and is_in_room(problem.fight.room, move)
+    and problem.board.play(:black, move) is not none
+}
 
 // A solution starts with the key, and captures on the last move that's allowed. Neither side goes
 // wrong on the way.
 pub spec fn is_solution(problem: Problem, line: Line) -> Bool {
   line.start == problem.board
-    and line.turns.size > 0
+    and line.opens_with(:stone(problem.key))
     and line.turns.size == 2 * problem.limit - 1
-    and line.turns[0].move == :stone(problem.key)
     and not line.board.white.has(problem.fight.target)
     and every turn in line.turns { is_best_play(problem, turn) }
 }
@@ -40,9 +53,21 @@ pub spec fn is_best_play(problem: Problem, turn: Turn) -> Bool {
 // Returns none if a wrong try is merely slow, or if an answer can't be shown without a ko.
 pub fn Exercise.of(problem: Problem) -> Exercise? {
   var refutations = List<Line>()
-  for move in problem.fight.moves {
+  for at, move in problem.fight.moves {
+    invariant every line in refutations {
+      line.turns.size > 0 and is_wrong_try(problem, line.turns[0].move)
+    }
+
+    invariant every tried in problem.fight.moves[..at] {
+      if is_wrong_try(problem, tried) {
+        any line in refutations { line.opens_with(tried) }
+      }
+    }
+
     if move is :pass or move == :stone(problem.key) { continue }
     if problem.board.play(:black, move) is none { continue }
+    prove problem.fight.moves.has(move)
+    prove is_wrong_try(problem, move)
     refutations.push(try refute(problem, try Line(problem).then(move)))
   }
 
@@ -98,6 +123,11 @@ fn solve(problem: Problem) -> Line? {
 
 // Goes on from a black move until White has two eyes, by the quickest way.
 fn refute(problem: Problem, line: Line) -> Line? {
+  proved require line.turns.size % 2 == 1
+  claim if result is some(whole) {
+    whole.start == line.start and whole.opens_with(line.turns[0].move)
+  }
+
   fight = problem.fight
   needed = try life.moves_to_live(fight, line.board, max_moves_to_live)
   answered =

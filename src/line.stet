@@ -36,6 +36,8 @@ pub fn Line.new(problem: Problem) -> Line {
   Line { start: problem.board, turns: [], board: problem.board }
 }
 
+pub spec fn Line.opens_with(self, move: Move) -> Bool { @turns.size > 0 and @turns[0].move == move }
+
 // Whether this line is `shorter` with one more move.
 pub spec fn Line.continues(self, shorter: Line) -> Bool {
   opaque
