@@ -1,5 +1,7 @@
 // Stones on the board, and the rules of capture.
-import ./points { Point, Points, leads, walks_carry_over }
+import ./points {
+  Point, Points, group_is_joined_whole, leads, neighbors_are_mutual, walks_carry_over,
+}
 
 pub table Color | title: Str {
   black         | "Black"
@@ -60,7 +62,7 @@ pub spec fn Board.all_breathe(self) -> Bool {
 }
 
 pub fn Board.is_legal(self) -> Bool {
-  claim if result { @all_breathe() }
+  claim result == @all_breathe()
 
   not @black.overlaps(@white) and @breathing(:black) == @black and @breathing(:white) == @white
 }
@@ -109,6 +111,28 @@ pub proof fn play_keeps_board_legal(board: Board, color: Color, move: Move) {
       not (after.stones(color).has(at) and after.stones(other).has(at))
     }
   }
+}
+
+// A group isn't captured while it has a liberty other than the point that's played.
+pub proof fn group_with_a_liberty_stays(
+  board: Board,
+  color: Color,
+  point: Point,
+  after: Board,
+  group: Points,
+) {
+  require board.play(color, :stone(point)) == after
+  require group.is_connected() and group.is_within(board.stones(color.opponent()))
+  require any at in 0..64 {
+    at != point and board.empty().has(at) and group.neighbors().has(at)
+  }
+
+  claim group.is_within(after.stones(color.opponent()))
+
+  spec empty = board.with_stone(color, point).empty()
+  prove group.neighbors().overlaps(empty)
+  if not empty.neighbors().overlaps(group) { neighbors_are_mutual(empty, group) }
+  group_is_joined_whole(board.stones(color.opponent()), empty.neighbors(), group)
 }
 
 // Taking off the groups that have no liberty doesn't hurt the rest.

@@ -1,7 +1,31 @@
 // How White escapes for good, by making two eyes.
-import ./board { Board, Move }
-import ./points { Point, Points }
+part proofs/life
+
+import ./board { Board, Move, group_with_a_liberty_stays }
+import ./points { Point, Points, are_apart, neighbors_are_mutual, nothing_else_is_joined }
 import ./search { Fight, play_barring }
+
+// Whether the white group at `target` has two eyes, as has each group that its eyes depend on.
+pub spec fn is_alive(board: Board, target: Point) -> Bool {
+  opaque
+  any alive: Points { alive.has(target) and live_together(board, alive) }
+}
+
+// No black move anywhere on the board captures a group that's alive, or takes away its eyes.
+pub proof fn life_is_for_good(board: Board, target: Point, move: Move) {
+  require board.all_breathe() and is_alive(board, target)
+  claim if board.play(:black, move) is some(next) {
+    next.white.has(target) and is_alive(next, target)
+  }
+
+  if move is :stone(point) and board.play(:black, move) is some(next) {
+    prove every alive: Points {
+      if live_together(board, alive) { live_together(next, alive) }
+    } by {
+      all_outlast_a_stone(board, alive, point, next)
+    }
+  }
+}
 
 // Whether Black would have to fill the whole area to take away this group's liberties there.
 fn is_eye_of(board: Board, area: Points, group: Points) -> Bool {
@@ -12,12 +36,40 @@ fn is_eye_of(board: Board, area: Points, group: Points) -> Bool {
 // none if they wouldn't. This is Benson's algorithm: drop each group that has fewer than two eyes,
 // and each area that a dropped group borders, until there's nothing more to drop.
 pub fn eyes(board: Board, target: Point) -> List<Points>? {
+  claim if result is not none { is_alive(board, target) }
+
   var groups = board.white.groups(), areas = board.white.complement().groups()
+  spec var alive = board.white
   while groups.find_where(group => areas.count(area => is_eye_of(board, area, group)) < 2)
       is some(at) {
+    invariant alive.is_within(board.white) and are_apart(groups) and are_apart(areas)
+    invariant every group in groups { board.white.has_group(group) and group.is_within(alive) }
+    invariant every point in 0..64 {
+      if alive.has(point) {
+        any group in groups { group.has(point) }
+      }
+    }
+
+    invariant every area in areas { is_enclosed(board, alive, area) }
+
     weak = groups.swap_remove(at)
     areas.retain(area => not area.overlaps(weak.neighbors()))
+    prove every area in areas { not area.neighbors().overlaps(weak) } by {
+      neighbors_are_mutual(weak, area)
+    }
+
+    spec alive = alive.minus(weak)
   }
+
+  prove every group in groups {
+    every point in 0..64 {
+      if group.has(point) { has_eyes_at(board, alive, point) }
+    }
+  } by {
+    kept_group_has_eyes(board, alive, areas, group, point)
+  }
+
+  prove live_together(board, alive)
 
   if not groups.any(group => group.has(target)) { return none }
   areas.filter(area => groups.any(group => is_eye_of(board, area, group)))

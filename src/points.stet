@@ -31,9 +31,21 @@ pub fn Points.plus(self, other: Points) -> Points { Points { bits: @bits | other
 pub fn Points.minus(self, other: Points) -> Points { Points { bits: @bits & ~other.bits } }
 pub fn Points.among(self, other: Points) -> Points { Points { bits: @bits & other.bits } }
 pub fn Points.complement(self) -> Points { Points { bits: ~@bits } }
-pub fn Points.is_within(self, other: Points) -> Bool { @minus(other).is_empty() }
-pub fn Points.overlaps(self, other: Points) -> Bool { not @among(other).is_empty() }
 pub fn Points.first(self) -> Point? { Point.of(@bits.trailing_zeros()) }
+
+pub fn Points.is_within(self, other: Points) -> Bool {
+  claim result == every point in 0..64 {
+    if @has(point) { other.has(point) }
+  }
+
+  @minus(other).is_empty()
+}
+
+pub fn Points.overlaps(self, other: Points) -> Bool {
+  claim result == any point in 0..64 { @has(point) and other.has(point) }
+
+  not @among(other).is_empty()
+}
 
 pub fn Points.list(self) -> List<Point> {
   var points = List<Point>(), rest = self
@@ -114,7 +126,7 @@ pub fn Points.joined_to(self, ends: Points) -> Points {
 }
 
 // Whether `reached` has the ends that are on `path`, and another step would add nothing to it.
-spec fn is_closed(reached: Points, path: Points, ends: Points) -> Bool {
+pub spec fn is_closed(reached: Points, path: Points, ends: Points) -> Bool {
   every point in 0..64 {
     if path.has(point) and (ends.has(point) or reached.neighbors().has(point)) {
       reached.has(point)
@@ -161,11 +173,128 @@ pub proof fn walks_carry_over(path: Points, ends: Points, new_path: Points, new_
   }
 }
 
+// `joined_to` gives the smallest set that has the ends, and that another step adds nothing to.
+pub proof fn nothing_else_is_joined(path: Points, ends: Points, set: Points) {
+  require is_closed(set, path, ends)
+  claim path.joined_to(ends).is_within(set)
+
+  prove every point in 0..64 {
+    every walk: Walk {
+      if leads_within(walk.steps, path, point, ends) { set.has(point) }
+    }
+  } by {
+    no_walk_is_missed(walk.steps, path, point, ends, set)
+  }
+
+  prove every point in 0..64 {
+    if path.joined_to(ends).has(point) { set.has(point) }
+  }
+}
+
+// Whether none of these points is next to `part` without being in it.
+pub spec fn Points.is_cut_around(self, part: Points) -> Bool {
+  every point in 0..64 {
+    if @has(point) and part.neighbors().has(point) { part.has(point) }
+  }
+}
+
+// Being next to each other goes both ways.
+pub proof fn neighbors_are_mutual(a: Points, b: Points) {
+  require not a.neighbors().overlaps(b)
+  claim not b.neighbors().overlaps(a)
+
+  prove every at in 0..64 { not (b.neighbors().has(at) and a.has(at)) } by {
+    prove if at % 8 > 0 and a.has(at) { a.neighbors().has(at - 1) }
+    prove if at % 8 < 7 and a.has(at) { a.neighbors().has(at + 1) }
+    prove if at >= 8 and a.has(at) { a.neighbors().has(at - 8) }
+    prove if at < 56 and a.has(at) { a.neighbors().has(at + 8) }
+  }
+}
+
+// Whether these points hang together, so that no part of them is cut off from the rest.
+pub spec fn Points.is_connected(self) -> Bool {
+  opaque
+  every part: Points {
+    if @overlaps(part) and @is_cut_around(part) { @is_within(part) }
+  }
+}
+
+pub proof fn one_point_joins_one_group(path: Points, point: Point) {
+  claim path.joined_to(Points.only(point)).is_connected()
+
+  spec group = path.joined_to(Points.only(point))
+  prove every part: Points {
+    if group.overlaps(part) and group.is_cut_around(part) { group.is_within(part) }
+  } by {
+    no_part_is_cut_off(path, point, group, part)
+  }
+}
+
+proof fn no_part_is_cut_off(path: Points, point: Point, group: Points, part: Points) {
+  require group == path.joined_to(Points.only(point))
+  require group.overlaps(part) and group.is_cut_around(part)
+  claim group.is_within(part)
+
+  // Whichever side of the cut has the point would be all that's joined to it.
+  spec start = Points.only(point)
+  if part.has(point) {
+    nothing_else_is_joined(path, start, group.among(part))
+  } else {
+    neighbors_are_mutual(group.among(part), group.minus(part))
+    nothing_else_is_joined(path, start, group.minus(part))
+  }
+}
+
+pub proof fn group_is_joined_whole(path: Points, ends: Points, group: Points) {
+  require group.is_connected() and group.is_within(path)
+  claim if group.overlaps(ends) or group.overlaps(path.joined_to(ends)) {
+    group.is_within(path.joined_to(ends))
+  }
+
+  prove group.is_cut_around(path.joined_to(ends))
+}
+
+// Whether `group` is all of one connected part of these points.
+pub spec fn Points.has_group(self, group: Points) -> Bool {
+  group.is_connected() and group.is_within(self) and @is_cut_around(group)
+}
+
+pub spec fn are_apart(sets: [Points]) -> Bool {
+  every j in 0..sets.size {
+    every i in 0..j { not sets[i].overlaps(sets[j]) }
+  }
+}
+
 // Splits these points into the parts that are joined along the lines.
 pub fn Points.groups(self) -> List<Points> {
+  claim are_apart(result) and every group in result { @has_group(group) }
+  claim every point in 0..64 {
+    if @has(point) {
+      any group in result { group.has(point) }
+    }
+  }
+
   var groups = List<Points>(), rest = self
   while rest.first() is some(point) {
+    invariant rest.is_within(self) and @is_cut_around(rest)
+    invariant every group in groups { @has_group(group) and not group.overlaps(rest) }
+    invariant are_apart(groups)
+    invariant every at in 0..64 {
+      if @has(at) and not rest.has(at) {
+        any group in groups { group.has(at) }
+      }
+    }
+
+    proof one_point_joins_one_group(rest, point)
     group = rest.joined_to(Points.only(point))
+    prove @is_cut_around(group)
+    proof neighbors_are_mutual(group, rest.minus(group))
+    prove @is_cut_around(rest.minus(group))
+    prove @has_group(group)
+    prove every other in groups {
+      not other.overlaps(group) and not other.overlaps(rest.minus(group))
+    }
+
     groups.push(group)
     rest = rest.minus(group)
   }
