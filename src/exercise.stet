@@ -18,6 +18,25 @@ pub type Exercise {
   claim every move: Move {
     is_wrong_try(@problem, move) == any line in @refutations { line.opens_with(move) }
   }
+  claim every line in @refutations { is_refutation(@problem, line) }
+
+// A refutation ends on the white move that makes two eyes. Each white move before that makes sure
+// of them too, whatever Black does next, and not just against the black moves that are shown.
+pub spec fn is_refutation(problem: Problem, line: Line) -> Bool {
+  opaque
+  line.start == problem.board
+    and line.turns.size % 2 == 0
+    and 2 <= line.turns.size <= 2 * max_moves_to_live
+    and life.is_alive(line.board, problem.fight.target)
+    and every turn in line.turns { keeps_white_safe(problem, turn) }
+}
+
+pub spec fn keeps_white_safe(problem: Problem, turn: Turn) -> Bool {
+  opaque
+  is_in_room(problem.fight.room, turn.move)
+    and (turn.color is :black
+      or life.will_live(problem.fight, turn.after, max_moves_to_live - turn.number / 2))
+}
 
 // A legal first stone inside the wall, other than the key.
 pub spec fn is_wrong_try(problem: Problem, move: Move) -> Bool {
@@ -55,7 +74,9 @@ pub fn Exercise.of(problem: Problem) -> Exercise? {
   var refutations = List<Line>()
   for at, move in problem.fight.moves {
     invariant every line in refutations {
-      line.turns.size > 0 and is_wrong_try(problem, line.turns[0].move)
+      is_refutation(problem, line)
+        and line.turns.size > 0
+        and is_wrong_try(problem, line.turns[0].move)
     }
 
     invariant every tried in problem.fight.moves[..at] {
@@ -80,12 +101,23 @@ pub fn Exercise.of(problem: Problem) -> Exercise? {
 // Extends the line by the most natural of the moves that are good enough. That's a stone rather
 // than a pass, then the largest capture, and then the point that the problem is about.
 fn continued(problem: Problem, line: Line, is_good: fn(Turn) -> Bool) -> Line? {
-  claim if result is some(next) { next.continues(line) and is_good(next.last_turn()) }
+  claim if result is some(next) {
+    next.continues(line)
+      and is_in_room(problem.fight.room, next.last_turn().move)
+      and is_good(next.last_turn())
+  }
 
   options = problem.fight.moves.filter_map(move => line.then(move))
-  prove every next in options { next.continues(line) }
+  prove every next in options {
+    next.continues(line) and is_in_room(problem.fight.room, next.last_turn().move)
+  }
+
   good = options.filter(next => is_good(next.last_turn()))
-  prove every next in good { next.continues(line) }
+  prove every next in good {
+    next.continues(line) and is_in_room(problem.fight.room, next.last_turn().move)
+  }
+
+  prove every next in good { is_good(next.last_turn()) }
   good.max_by(next => {
     turn = next.last_turn()
     (turn.move is :stone(_), turn.captured().count(), turn.move == :stone(problem.key))
@@ -123,18 +155,25 @@ fn solve(problem: Problem) -> Line? {
 
 // Goes on from a black move until White has two eyes, by the quickest way.
 fn refute(problem: Problem, line: Line) -> Line? {
-  proved require line.turns.size % 2 == 1
+  proved require line.start == problem.board and line.turns.size % 2 == 1
+  proved require every turn in line.turns { keeps_white_safe(problem, turn) }
   claim if result is some(whole) {
-    whole.start == line.start and whole.opens_with(line.turns[0].move)
+    is_refutation(problem, whole) and whole.opens_with(line.turns[0].move)
   }
 
   fight = problem.fight
-  needed = try life.moves_to_live(fight, line.board, max_moves_to_live)
+  left = max_moves_to_live - line.turns.size / 2
+  needed = try life.moves_to_live(fight, line.board, left)
   answered =
     try continued(problem, line, turn => { life.lives_with(fight, turn.before, turn.move, needed) })
 
+  prove life.will_live(fight, answered.board, needed - 1)
+  proof life.more_time_is_no_harm(fight, answered.board, needed - 1, left - 1)
+  prove keeps_white_safe(problem, answered.last_turn())
+  prove every turn in answered.turns { keeps_white_safe(problem, turn) }
   if needed == 1 { return answered }
   pressed =
     try continued(problem, answered, turn => not life.can_live(fight, turn.after, needed - 2))
+  prove keeps_white_safe(problem, pressed.last_turn())
   refute(problem, pressed)
 }

@@ -1,9 +1,9 @@
 // How White escapes for good, by making two eyes.
 part proofs/life
 
-import ./board { Board, Move, group_with_a_liberty_stays }
+import ./board { Board, Move, group_with_a_liberty_stays, takes_ko }
 import ./points { Point, Points, are_apart, neighbors_are_mutual, nothing_else_is_joined }
-import ./search { Fight, play_barring }
+import ./search { Fight, is_in_room, play_barring }
 
 // Whether the white group at `target` has two eyes, as has each group that its eyes depend on.
 pub spec fn is_alive(board: Board, target: Point) -> Bool {
@@ -75,26 +75,99 @@ pub fn eyes(board: Board, target: Point) -> List<Points>? {
   areas.filter(area => groups.any(group => is_eye_of(board, area, group)))
 }
 
+// Whether, with Black to play, White is sure of two eyes within `limit` more moves. Black may take
+// and retake any ko, and White never takes one.
+pub spec fn will_live(fight: Fight, board: Board, limit: Int) -> Bool {
+  if is_alive(board, fight.target) { return true }
+  limit > 0 and every attack: Move {
+    if is_in_room(fight.room, attack) and board.play(:black, attack) is some(next) {
+      next.white.has(fight.target) and any reply: Move {
+        is_in_room(fight.room, reply)
+          and next.play(:white, reply) is some(after)
+          and not takes_ko(next, :white, after)
+          and will_live(fight, after, limit - 1)
+      }
+    }
+  }
+}
+
+pub spec fn saves(fight: Fight, board: Board, move: Move, limit: Int) -> Bool {
+  board.play(:white, move) is some(after)
+    and not takes_ko(board, :white, after)
+    and will_live(fight, after, limit - 1)
+}
+
+spec fn can_save(fight: Fight, board: Board, limit: Int) -> Bool {
+  opaque
+  any move: Move {
+    is_in_room(fight.room, move) and saves(fight, board, move, limit)
+  }
+}
+
 // Whether this white move forces two eyes within `limit` white moves, without taking a ko.
 pub fn lives_with(fight: Fight, board: Board, move: Move, limit: Int) -> Bool {
+  claim if result { saves(fight, board, move, limit) }
+
   after = play_barring(:white, board, :white, move) else return false
   if eyes(after, fight.target) is not none { return true }
 
-  limit > 1 and fight.moves.all(attack => {
-    next = after.play(:black, attack) else return true
-    not fight.is_won(next) and can_live(fight, next, limit - 1)
-  })
+  if limit <= 1 { return false }
+
+  for at, attack in fight.moves {
+    invariant every tried in fight.moves[..at] {
+      if after.play(:black, tried) is some(next) {
+        next.white.has(fight.target) and can_save(fight, next, limit - 1)
+      }
+    }
+
+    next = after.play(:black, attack) else continue
+    if fight.is_won(next) or not can_live(fight, next, limit - 1) { return false }
+  }
+
+  prove every attack: Move {
+    if is_in_room(fight.room, attack) { fight.moves.has(attack) }
+  }
+
+  proof every_attack_is_met(fight, after, limit - 1)
+  true
 }
 
 pub fn can_live(fight: Fight, board: Board, limit: Int) -> Bool {
+  claim if result { can_save(fight, board, limit) }
+
   limit > 0 and fight.moves.any(move => lives_with(fight, board, move, limit))
 }
 
 // The fewest white moves that force two eyes, unless that's more than `limit`.
 pub fn moves_to_live(fight: Fight, board: Board, limit: Int) -> Int? {
+  claim if result is some(count) { 1 <= count <= limit }
+
   for count in 1..=limit {
     if can_live(fight, board, count) { return count }
   }
 
   none
+}
+
+pub proof fn more_time_is_no_harm(fight: Fight, board: Board, limit: Int, more: Int) {
+  require limit <= more
+  claim if will_live(fight, board, limit) { will_live(fight, board, more) }
+
+  if limit > 0 {
+    prove every after: Board {
+      if will_live(fight, after, limit - 1) { will_live(fight, after, more - 1) }
+    } by {
+      more_time_is_no_harm(fight, after, limit - 1, more - 1)
+    }
+  }
+}
+
+proof fn every_attack_is_met(fight: Fight, board: Board, limit: Int) {
+  require limit > 0 and every attack: Move {
+    if is_in_room(fight.room, attack) and board.play(:black, attack) is some(next) {
+      next.white.has(fight.target) and can_save(fight, next, limit)
+    }
+  }
+
+  claim will_live(fight, board, limit)
 }
