@@ -1,6 +1,9 @@
 // Stones on the board, and the rules of capture.
+part proofs/fence
+
 import ./points {
-  Point, Points, group_is_joined_whole, leads, neighbors_are_mutual, walks_carry_over,
+  Point, Points, group_is_joined_whole, leads, neighbors_are_mutual, nothing_else_is_joined,
+  walks_carry_over,
 }
 
 pub table Color | title: Str {

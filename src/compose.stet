@@ -5,10 +5,7 @@ import ./board { Board }
 import ./corner
 import ./exercise { Exercise }
 import ./points { Points, column_of, point_at, row_of }
-import ./problem { Problem }
-
-// How many moves Black needs. Longer captures are rare in a room this small.
-pub type MoveCount = Int where 1 <= it <= 5
+import ./problem { MoveCount, Problem }
 
 pub data RanOut { made: Int }
 

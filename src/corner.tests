@@ -1,4 +1,5 @@
 import ./model
+import ./wall as walls
 
 test "the wall shuts the room off, and has more liberties outside than White has moves" (
   seed: u32,
@@ -17,11 +18,11 @@ test "the stones are scattered only inside the wall" (seed: u32) {
   expect fight.room == room and board.white.is_within(room) and board.black.minus(room) == wall
 }
 
-test "a corner is small, with three to six empty points and at least two marked stones" {
+test "a corner is small and secure, with three to six empty points and at least two marked stones" {
   var rng = random.new(1), empty_counts = Set<Int>(), covered = Points {}
   for _ in 0..5000 {
     Corner { fight, board } = arrange(edit rng) else continue
-    expect fight.group(board).count() >= 2
+    expect walls.is_secure(fight.room, board) and fight.group(board).count() >= 2
     empty_counts.add(board.empty().among(fight.room).count())
     covered = covered.plus(fight.room)
   }

@@ -1,7 +1,8 @@
 // The command, which prints or saves a sheet of go problems.
 import cli
 import io
-import ./compose { Effort, MoveCount }
+import ./compose { Effort }
+import ./problem { MoveCount }
 import ./sheet
 
 type ProblemCount = Int where it >= 1

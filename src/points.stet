@@ -301,3 +301,12 @@ pub fn Points.groups(self) -> List<Points> {
 
   groups
 }
+
+pub proof fn counts_grow(set: Points, larger: Points) {
+  require set.is_within(larger)
+  claim set.count() <= larger.count()
+}
+
+pub proof fn counts_differ_by_one(set: Points, point: Point) {
+  claim set.minus(Points.only(point)).count() >= set.count() - 1
+}

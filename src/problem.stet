@@ -2,17 +2,23 @@
 import ./board { Board, Move }
 import ./points { Point, Points }
 import ./search { Fight, follows, ordinary_ko }
+import ./wall
+
+// How many moves Black needs. Longer captures are rare in a room this small.
+pub type MoveCount = Int where 1 <= it <= 5
 
 // Black is to play, and to capture within `limit` black moves. `key` is the way to start.
 pub type Problem {
   pub readonly fight: Fight,
   pub readonly board: Board,
-  pub readonly limit: Int,
+  pub readonly limit: MoveCount,
   pub readonly key: Point,
 }
   // The stones obey the rules of capture, and there's a white group to take.
   claim @board.all_breathe() and @board.white.has(@fight.target)
-  claim @limit >= 1
+  // The white stones are all inside a secure wall.
+  claim @board.white.is_within(@fight.room)
+  claim wall.stands(@board.black.minus(@fight.room), @fight.room, @board, wall.min_liberties)
   // Under every ko rule, the key forces the capture in time, and no other stone or pass does.
   claim every move: Move {
     @fight.is_certain(@board, move, @limit, move == :stone(@key))
@@ -21,9 +27,7 @@ pub type Problem {
   claim every move: Move { @fight.is_certain(@board, move, @limit - 1, false) }
 
 // Returns the position as a problem, if it has just one solution, of exactly `limit` moves.
-pub fn Problem.of(fight: Fight, board: Board, limit: Int) -> Problem? {
-  require limit >= 1
-
+pub fn Problem.of(fight: Fight, board: Board, limit: MoveCount) -> Problem? {
   if not board.is_legal() or fight.is_won(board) { return none }
 
   // Each search bars the side whose success it's meant to show, so no verdict rests on a ko.
@@ -35,7 +39,24 @@ pub fn Problem.of(fight: Fight, board: Board, limit: Int) -> Problem? {
     return none
   }
 
+  if not wall.is_secure(fight.room, board) { return none }
   Problem { fight, board, limit, key }
+}
+
+pub spec fn Problem.wall(self) -> Points { @board.black.minus(@fight.room) }
+
+// However long the play goes on, the wall stands until more stones have been played outside it than
+// one side has moves.
+pub proof fn wall_is_safe(problem: Problem, moves: Int) {
+  claim wall.outlasts(problem.wall(), problem.fight.room, problem.board, moves, problem.limit)
+
+  wall.wall_outlasts_its_liberties(
+    problem.wall(),
+    problem.fight.room,
+    problem.board,
+    moves,
+    problem.limit,
+  )
 }
 
 // In ordinary go, a pupil who finds a start that works is never told that it's wrong, and one who

@@ -20,6 +20,12 @@ test "a position with a group that should have been removed is left out" {
   expect problem("XO.OX OOOOX XXXXX", 1) is none
 }
 
+test "a position is left out if its wall isn't secure" {
+  room = model.grid(three_in_a_row).room()
+  expect Problem.of(Fight(room, 3), model.board(three_in_a_row), 4) is not none
+  expect Problem.of(Fight(room, 3), model.board("...OXO OOOOXO XXXXXO"), 4) is none
+}
+
 test "in ordinary go, the key is the only start that wins" {
   var rng = random.new(2), problem_count = 0
   limit = each(1..=3)

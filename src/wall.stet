@@ -1,0 +1,140 @@
+// The black wall around a room, and why it can't be captured.
+import ./board {
+  Board, Color, Move, agree, far_side_is_untouched, is_fenced, play_keeps_board_legal,
+}
+import ./points { Point, Points, counts_differ_by_one, counts_grow, neighbors_are_mutual }
+import ./search { is_in_room }
+
+// A wall has this many liberties outside, which is more than either side has moves to fill.
+pub const min_liberties = 6
+
+// Whether `wall` is one black group that shuts the room off, with this many liberties outside it.
+pub spec fn stands(wall: Points, room: Points, board: Board, liberty_count: Int) -> Bool {
+  opaque
+  is_fenced(wall, room)
+    and board.all_breathe()
+    and board.has_wall(wall)
+    and board.liberties(wall).minus(room).count() >= liberty_count
+}
+
+// Whether the black stones outside the room make a wall, with every white stone inside it.
+pub fn is_secure(room: Points, board: Board) -> Bool {
+  claim if result and board.all_breathe() {
+    board.white.is_within(room) and stands(board.black.minus(room), room, board, min_liberties)
+  }
+
+  wall = board.black.minus(room)
+  [group] = wall.groups() else return false
+  prove group.is_within(wall) and wall.is_within(group)
+  prove group == wall
+  board.white.is_within(room)
+    and room.neighbors().is_within(room.plus(group))
+    and board.liberties(group).minus(room).count() >= min_liberties
+}
+
+spec fn cost(room: Points, move: Move) -> Int {
+  if is_in_room(room, move) { 0 } else { 1 }
+}
+
+// Whether the wall is whole after any `moves` moves by either side, in any order, of which at most
+// `outside` are stones outside the room.
+pub spec fn outlasts(wall: Points, room: Points, board: Board, moves: Int, outside: Int) -> Bool {
+  if not wall.is_within(board.black) { return false }
+  moves <= 0 or every color: Color {
+    every move: Move {
+      if cost(room, move) <= outside and board.play(color, move) is some(after) {
+        outlasts(wall, room, after, moves - 1, outside - cost(room, move))
+      }
+    }
+  }
+}
+
+pub proof fn wall_outlasts_its_liberties(
+  wall: Points,
+  room: Points,
+  board: Board,
+  moves: Int,
+  outside: Int,
+) {
+  require outside >= 0 and stands(wall, room, board, outside + 1)
+  claim outlasts(wall, room, board, moves, outside)
+  decreases max(moves, 0)
+
+  if moves > 0 {
+    prove every color: Color {
+      every move: Move {
+        if cost(room, move) <= outside and board.play(color, move) is some(after) {
+          outlasts(wall, room, after, moves - 1, outside - cost(room, move))
+        }
+      }
+    } by {
+      if board.play(color, move) is some(next) {
+        if is_in_room(room, move) {
+          inside_move_stays_inside(wall, room, board, color, move, next, outside + 1)
+        } else {
+          outside_move_stays_outside(wall, room, board, color, move, next, outside + 1)
+        }
+
+        wall_outlasts_its_liberties(wall, room, next, moves - 1, outside - cost(room, move))
+      }
+    }
+  }
+}
+
+pub proof fn wall_has_a_liberty(wall: Points, room: Points, board: Board, count: Int) {
+  require count >= 1 and stands(wall, room, board, count)
+  claim is_fenced(wall, room) and board.has_wall(wall) and board.has_liberty_beyond(wall, room)
+
+  spec liberties = board.liberties(wall).minus(room)
+  prove liberties.overlaps(liberties)
+}
+
+pub proof fn inside_move_stays_inside(
+  wall: Points,
+  room: Points,
+  board: Board,
+  color: Color,
+  move: Move,
+  after: Board,
+  count: Int,
+) {
+  require count >= 1 and stands(wall, room, board, count)
+  require is_in_room(room, move) and board.play(color, move) == after
+  claim agree(room.complement(), board, after) and stands(wall, room, after, count)
+
+  if move is :stone(point) {
+    spec outside = room.plus(wall).complement()
+    wall_has_a_liberty(wall, room, board, count)
+    neighbors_are_mutual(room, outside)
+    far_side_is_untouched(wall, outside, board, color, point, after)
+    play_keeps_board_legal(board, color, move)
+    prove agree(room.complement(), board, after)
+    prove board.liberties(wall).minus(room).is_within(after.liberties(wall).minus(room))
+    counts_grow(board.liberties(wall).minus(room), after.liberties(wall).minus(room))
+  }
+}
+
+// Inside the room, a stone that's played outside is as good as a pass.
+pub proof fn outside_move_stays_outside(
+  wall: Points,
+  room: Points,
+  board: Board,
+  color: Color,
+  move: Move,
+  after: Board,
+  count: Int,
+) {
+  require count >= 2 and stands(wall, room, board, count)
+  require not is_in_room(room, move) and board.play(color, move) == after
+  claim agree(room, board, after) and stands(wall, room, after, count - 1)
+
+  if move is :stone(point) {
+    spec kept = board.liberties(wall).minus(room).minus(Points.only(point))
+    counts_differ_by_one(board.liberties(wall).minus(room), point)
+    prove kept.overlaps(kept)
+    far_side_is_untouched(wall, room, board, color, point, after)
+    play_keeps_board_legal(board, color, move)
+    prove kept.is_within(after.liberties(wall).minus(room)) by { cases color }
+    counts_grow(kept, after.liberties(wall).minus(room))
+  }
+}
