@@ -1,7 +1,8 @@
 // What makes a position a problem.
 import ./board { Board, Move }
+import ./outside { Games, outside_changes_nothing, widens }
 import ./points { Point, Points }
-import ./search { Fight, follows, ordinary_ko }
+import ./search { Fight, KoRule, follows, ordinary_ko }
 import ./wall
 
 // How many moves Black needs. Longer captures are rare in a room this small.
@@ -67,6 +68,20 @@ pub proof fn pupil_is_judged_fairly(problem: Problem, start: Move) {
 
   prove problem.board.play(:white, :pass) == problem.board
   prove follows(problem.board, :white, problem.board)
+}
+
+// The answer is the same if both sides may play outside the wall, even on the whole board.
+pub proof fn answer_holds_anywhere(problem: Problem, wide: Fight, rule: KoRule, start: Move) {
+  require widens(wide, problem.fight)
+  claim wide.forces(rule, problem.board, problem.board, start, problem.limit)
+    == (start == :stone(problem.key))
+  claim not wide.forces(rule, problem.board, problem.board, start, problem.limit - 1)
+
+  spec games = Games { narrow: problem.fight, wide, wall: problem.wall(), rule }
+  prove problem.board.play(:white, :pass) == problem.board
+  prove follows(problem.board, :white, problem.board)
+  outside_changes_nothing(games, problem.board, start, problem.limit)
+  outside_changes_nothing(games, problem.board, start, problem.limit - 1)
 }
 
 // The stones to capture.

@@ -44,7 +44,13 @@ pub data KoRule { black: Bool, white: Bool }
 pub const ordinary_ko = KoRule { black: false, white: false }
 
 // The board after a move, given the board as it was before the opponent's last move.
-spec fn outcome(rule: KoRule, previous: Board, board: Board, color: Color, move: Move) -> Board? {
+pub spec fn outcome(
+  rule: KoRule,
+  previous: Board,
+  board: Board,
+  color: Color,
+  move: Move,
+) -> Board? {
   may_retake = if color is :black { rule.black } else { rule.white }
   after = board.play(color, move)
   if move is :stone(_) and after == previous and not may_retake { none } else { after }

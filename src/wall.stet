@@ -32,7 +32,8 @@ pub fn is_secure(room: Points, board: Board) -> Bool {
     and board.liberties(group).minus(room).count() >= min_liberties
 }
 
-spec fn cost(room: Points, move: Move) -> Int {
+// The most liberties that a move can take from the wall outside.
+pub spec fn cost(room: Points, move: Move) -> Int {
   if is_in_room(room, move) { 0 } else { 1 }
 }
 
