@@ -1,9 +1,11 @@
 // A problem with its answers: the solution, and White's reply to each wrong try.
-import ./board { Move }
+import ./board { Move, agree }
 import ./life
 import ./line { Line, Turn }
+import ./outside { Games, escape_holds_outside, widens }
 import ./problem { Problem }
-import ./search { is_in_room }
+import ./search { Fight, KoRule, is_in_room }
+import ./wall
 
 // A beginner should be able to see why a try fails, so White has to have two eyes this soon.
 const max_moves_to_live = 3
@@ -176,4 +178,55 @@ fn refute(problem: Problem, line: Line) -> Line? {
     try continued(problem, answered, turn => not life.can_live(fight, turn.after, needed - 2))
   prove keeps_white_safe(problem, pressed.last_turn())
   refute(problem, pressed)
+}
+
+// A pupil who's shown that a try fails is never misled. After any of White's moves in the diagram,
+// Black can't force the capture at all: in any number of moves, anywhere, under any ko rule.
+pub proof fn shown_answer_saves_white(
+  exercise: Exercise,
+  line: Line,
+  at: Int,
+  wide: Fight,
+  rule: KoRule,
+  move: Move,
+  limit: Int,
+) {
+  require exercise.refutations.has(line) and widens(wide, exercise.problem.fight)
+  require 0 <= at < line.turns.size and line.turns[at].color is :white
+  claim not wide.forces(rule, line.turns[at].before, line.turns[at].after, move, limit)
+
+  spec (problem, turn) = (exercise.problem, line.turns[at])
+  prove is_refutation(problem, line) and keeps_white_safe(problem, turn)
+  play_stays_inside(problem, line, at)
+  spec games = Games { narrow: problem.fight, wide, wall: problem.wall(), rule }
+  escape_holds_outside(
+    games,
+    turn.before,
+    turn.after,
+    max_moves_to_live - turn.number / 2,
+    move,
+    limit,
+  )
+}
+
+proof fn play_stays_inside(problem: Problem, line: Line, at: Int) {
+  require is_refutation(problem, line) and 0 <= at < line.turns.size
+
+  spec (room, turn) = (problem.fight.room, line.turns[at])
+  claim wall.stands(problem.wall(), room, turn.after, wall.min_liberties)
+  claim agree(room.complement(), turn.before, turn.after) and turn.after.white.is_within(room)
+
+  decreases at
+
+  if at > 0 { play_stays_inside(problem, line, at - 1) }
+  prove keeps_white_safe(problem, turn)
+  wall.inside_move_stays_inside(
+    problem.wall(),
+    room,
+    turn.before,
+    turn.color,
+    turn.move,
+    turn.after,
+    wall.min_liberties,
+  )
 }

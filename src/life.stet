@@ -1,9 +1,9 @@
 // How White escapes for good, by making two eyes.
 part proofs/life
 
-import ./board { Board, Move, group_with_a_liberty_stays, takes_ko }
+import ./board { Board, Move, group_with_a_liberty_stays, play_keeps_board_legal, takes_ko }
 import ./points { Point, Points, are_apart, neighbors_are_mutual, nothing_else_is_joined }
-import ./search { Fight, is_in_room, play_barring }
+import ./search { Fight, KoRule, is_in_room, play_barring }
 
 // Whether the white group at `target` has two eyes, as has each group that its eyes depend on.
 pub spec fn is_alive(board: Board, target: Point) -> Bool {
@@ -23,6 +23,29 @@ pub proof fn life_is_for_good(board: Board, target: Point, move: Move) {
       if live_together(board, alive) { live_together(next, alive) }
     } by {
       all_outlast_a_stone(board, alive, point, next)
+    }
+  }
+}
+
+// So Black can't force its capture, in any number of moves. White need only pass.
+pub proof fn life_is_never_captured(
+  fight: Fight,
+  rule: KoRule,
+  previous: Board,
+  board: Board,
+  move: Move,
+  limit: Int,
+) {
+  require board.all_breathe() and is_alive(board, fight.target)
+  claim not fight.forces(rule, previous, board, move, limit)
+  decreases max(limit, 0)
+
+  life_is_for_good(board, fight.target, move)
+  play_keeps_board_legal(board, :black, move)
+  if limit > 0 and board.play(:black, move) is some(after) {
+    prove is_in_room(fight.room, :pass) and after.play(:white, :pass) == after
+    prove every again: Move { not fight.forces(rule, after, after, again, limit - 1) } by {
+      life_is_never_captured(fight, rule, after, after, again, limit - 1)
     }
   }
 }

@@ -1,9 +1,10 @@
 // Why the search needn't look outside the wall. These proofs follow two games side by side. In the
 // narrow one, play is kept to the room, and in the wide one it may go elsewhere too. A stone
 // outside in the wide game is matched by a pass in the narrow one.
-import ./board { Board, Color, Move, agree, near_side_plays_alike }
+import ./board { Board, Color, Move, agree, near_side_plays_alike, takes_ko }
+import ./life { is_alive, life_is_never_captured, more_black_stones_are_no_harm, saves, will_live }
 import ./points { Points }
-import ./search { Fight, KoRule, is_in_room, outcome }
+import ./search { Fight, KoRule, follows, is_in_room, only_a_ko_repeats, outcome }
 import ./wall {
   cost, inside_move_stays_inside, outside_move_stays_outside, stands, wall_has_a_liberty,
 }
@@ -44,6 +45,28 @@ pub proof fn outside_changes_nothing(games: Games, board: Board, move: Move, lim
   }
 
   if games.wins(games.wide, start, move, limit) { win_carries_in(games, start, start, move, limit) }
+}
+
+// If White is sure of two eyes against play in the room, Black can never force the capture.
+pub proof fn escape_holds_outside(
+  games: Games,
+  previous: Board,
+  board: Board,
+  time: Int,
+  move: Move,
+  limit: Int,
+) {
+  require games.is_valid() and time >= 0 and stands(games.wall, games.narrow.room, board, time + 1)
+  require agree(games.narrow.room.complement(), previous, board)
+    and board.white.is_within(games.narrow.room)
+  require will_live(games.narrow, board, time)
+  claim not games.wide.forces(games.rule, previous, board, move, limit)
+
+  spec start = Position { previous, board, liberties: time + 1 }
+  prove games.match_up(start, start)
+    and games.was_quiet(start)
+    and games.only_black_went_out(board, board)
+  escape_carries_out(games, start, start, time, move, limit)
 }
 
 // A game's board, the one from before the last move, which the ko rule looks at, and how many
@@ -219,4 +242,98 @@ proof fn win_carries_in(games: Games, narrow: Position, wide: Position, move: Mo
       }
     }
   }
+}
+
+// Whether the wide game differs outside the room only by having more black stones.
+spec fn Games.only_black_went_out(self, narrow: Board, wide: Board) -> Bool {
+  opaque
+  every at in 0..64 {
+    if not @narrow.room.has(at) {
+      not narrow.white.has(at)
+        and not wide.white.has(at)
+        and (wide.black.has(at) or not narrow.black.has(at))
+    }
+  }
+}
+
+// White answers as in the narrow game, and has two eyes before the wall's liberties are gone.
+proof fn escape_carries_out(
+  games: Games,
+  narrow: Position,
+  wide: Position,
+  time: Int,
+  move: Move,
+  limit: Int,
+) {
+  require games.is_valid() and games.match_up(wide, narrow) and games.was_quiet(wide)
+  require games.only_black_went_out(narrow.board, wide.board)
+  require wide.liberties > time and will_live(games.narrow, narrow.board, time)
+  claim not games.wins(games.wide, wide, move, limit)
+  decreases max(time, 0)
+
+  spec (room, target) = (games.narrow.room, games.narrow.target)
+  if is_alive(narrow.board, target) {
+    more_black_stones_are_no_harm(narrow.board, target, wide.board)
+    life_is_never_captured(games.wide, games.rule, wide.previous, wide.board, move, limit)
+    return
+  }
+
+  move_is_matched(games, wide, narrow, :black, move)
+  if games.play(wide, :black, move) is some(wide_2)
+      and games.play(narrow, :black, games.inside(move)) is some(narrow_2) {
+    matching_goes_both_ways(games, wide_2, narrow_2)
+    prove is_in_room(room, games.inside(move))
+      and narrow.board.play(:black, games.inside(move)) == narrow_2.board
+    prove follows(narrow.board, :black, narrow_2.board) and wide_2.board.white.has(target)
+    prove games.only_black_went_out(narrow_2.board, wide_2.board)
+    prove every reply: Move {
+      if is_in_room(room, reply) and saves(games.narrow, narrow_2.board, reply, time) {
+        games.defends(wide_2, reply, limit - 1)
+      }
+    } by {
+      only_a_ko_repeats(narrow_2.board, :white, reply)
+      inside_move_is_copied(games, narrow_2, wide_2, :white, reply)
+      prove games.play(narrow_2, :white, reply) is not none
+      if games.play(narrow_2, :white, reply) is some(narrow_3)
+          and games.play(wide_2, :white, reply) is some(wide_3) {
+        matching_goes_both_ways(games, narrow_3, wide_3)
+        prove games.only_black_went_out(narrow_3.board, wide_3.board)
+        prove every again: Move { not games.wins(games.wide, wide_3, again, limit - 1) } by {
+          escape_carries_out(games, narrow_3, wide_3, time - 1, again, limit - 1)
+        }
+      }
+    }
+
+    prove any reply: Move {
+      is_in_room(room, reply) and saves(games.narrow, narrow_2.board, reply, time)
+    }
+
+    prove any reply: Move { games.defends(wide_2, reply, limit - 1) }
+    prove every reply: Move {
+      if games.defends(wide_2, reply, limit - 1) { not games.wins(games.wide, wide, move, limit) }
+    } by {
+      one_defense_is_enough(games, wide, move, wide_2, reply, limit)
+    }
+  }
+}
+
+// Whether Black can't win the wide game in `limit` more moves, after this white one.
+spec fn Games.defends(self, from: Position, reply: Move, limit: Int) -> Bool {
+  opaque
+  is_in_room(@wide.room, reply)
+    and @play(from, :white, reply) is some(next)
+    and not @can_win(@wide, next, limit)
+}
+
+proof fn one_defense_is_enough(
+  games: Games,
+  from: Position,
+  move: Move,
+  next: Position,
+  reply: Move,
+  limit: Int,
+) {
+  require games.play(from, :black, move) == next and next.board.white.has(games.wide.target)
+  require games.defends(next, reply, limit - 1)
+  claim not games.wins(games.wide, from, move, limit)
 }

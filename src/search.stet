@@ -149,7 +149,7 @@ pub fn Fight.winning_move(self, board: Board, limit: Int, barred: Color) -> Move
 }
 
 // A stone that brings back the board from before the opponent's move always takes a ko.
-proof fn only_a_ko_repeats(board: Board, color: Color, move: Move) {
+pub proof fn only_a_ko_repeats(board: Board, color: Color, move: Move) {
   claim if move is :stone(_)
       and board.play(color, move) is some(after)
       and follows(after, color.opponent(), board) {

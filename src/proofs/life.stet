@@ -146,3 +146,28 @@ proof fn kept_group_has_eyes(
   prove is_sound_eye(board, alive, found[0], group) and is_sound_eye(board, alive, found[1], group)
   prove has_two_eyes(board, alive, EyedGroup { stones: group, first: found[0], second: found[1] })
 }
+
+// Black stones that are simply added to the board don't take the eyes away either.
+pub proof fn more_black_stones_are_no_harm(board: Board, target: Point, next: Board) {
+  require is_alive(board, target) and is_pressed(board, next) and board.white.is_within(next.white)
+  claim is_alive(next, target)
+
+  prove every alive: Points {
+    every group: EyedGroup {
+      if has_two_eyes(board, alive, group) { has_two_eyes(next, alive, group) }
+    }
+  } by {
+    eye_stays_sound(board, alive, group.first, group.stones, next)
+    eye_stays_sound(board, alive, group.second, group.stones, next)
+  }
+
+  prove every alive: Points {
+    every at in 0..64 {
+      if has_eyes_at(board, alive, at) { has_eyes_at(next, alive, at) }
+    }
+  }
+
+  prove every alive: Points {
+    if live_together(board, alive) { live_together(next, alive) }
+  }
+}
