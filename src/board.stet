@@ -138,6 +138,17 @@ pub proof fn group_with_a_liberty_stays(
   group_is_joined_whole(board.stones(color.opponent()), empty.neighbors(), group)
 }
 
+pub proof fn group_falls_together(board: Board, color: Color, move: Move, group: Points) {
+  require group.is_connected() and group.is_within(board.white)
+  claim if board.play(color, move) is some(after) and group.overlaps(after.white) {
+    group.is_within(after.white)
+  }
+
+  if move is :stone(point) {
+    group_is_joined_whole(board.white, board.with_stone(color, point).empty().neighbors(), group)
+  }
+}
+
 // Taking off the groups that have no liberty doesn't hurt the rest.
 proof fn survivors_breathe(stones: Points, empty: Points, kept: Points, new_empty: Points) {
   require every at in 0..64 { kept.has(at) == leads(stones, at, empty.neighbors()) }

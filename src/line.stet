@@ -78,8 +78,12 @@ pub fn Diagram.after(self) -> Board { @turns[@turns.size - 1].after }
 
 // Cuts the line wherever a stone is played on a point that a capture has just cleared.
 pub fn Line.diagrams(self) -> List<Diagram> {
+  claim result.flat_map(diagram => diagram.turns) == @turns
+
   var diagrams = List<Diagram>(), shown = List<Turn>()
-  for turn in @turns {
+  for at, turn in @turns {
+    invariant diagrams.flat_map(diagram => diagram.turns) + shown == @turns[..at]
+
     if shown.any(earlier => earlier.captured().overlaps(turn.placed())) {
       diagrams.push(Diagram { turns: replace(edit shown, []) })
     }

@@ -1,7 +1,7 @@
 // What makes a position a problem.
-import ./board { Board, Move }
+import ./board { Board, Color, Move, group_falls_together }
 import ./outside { Games, outside_changes_nothing, widens }
-import ./points { Point, Points }
+import ./points { Point, Points, one_point_joins_one_group }
 import ./search { Fight, KoRule, follows, ordinary_ko }
 import ./wall
 
@@ -85,4 +85,23 @@ pub proof fn answer_holds_anywhere(problem: Problem, wide: Fight, rule: KoRule, 
 }
 
 // The stones to capture.
-pub fn Problem.marked(self) -> Points { @fight.group(@board) }
+pub fn Problem.marked(self) -> Points {
+  claim result.has(@fight.target) and @board.white.has_group(result)
+
+  proof one_point_joins_one_group(@board.white, @fight.target)
+  @fight.group(@board)
+}
+
+// The search only watches the target, but a move takes all of the marked stones or none of them.
+pub proof fn marked_stones_fall_together(problem: Problem, board: Board, color: Color, move: Move) {
+  require problem.marked().is_within(board.white)
+  claim if board.play(color, move) is some(after) {
+    if after.white.has(problem.fight.target) {
+      problem.marked().is_within(after.white)
+    } else {
+      not problem.marked().overlaps(after.white)
+    }
+  }
+
+  group_falls_together(board, color, move, problem.marked())
+}
