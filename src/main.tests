@@ -1,6 +1,7 @@
 // These tests run the real main on a simulated machine.
 import server/scenarios { CommandResult, read_file, run_command, write_file }
 import ./reader
+import ./teacher
 
 fn with_tool(scene: fn()) { scenarios.run(main, autostart: false, scene) }
 
@@ -17,6 +18,7 @@ test "the usual sheet rises from two moves to four, and every picture is legal" 
     expect pictures.count(picture => picture.numbers.is_empty()) == 6
     expect pictures.size >= 6 * 5
     for picture in pictures { expect picture.obeys_the_rules() }
+    expect teacher.check(run.stdout).limits == [2, 2, 3, 3, 4, 4]
   })
 }
 

@@ -67,6 +67,29 @@ fn Grid.smothered_group(self, at: Int) -> List<Int> {
   group
 }
 
+// The points that are joined to this one through points that `belongs` accepts, in order.
+fn Grid.joined(self, at: Int, belongs: fn(u8) -> Bool) -> List<Int> {
+  var found: List<Int> = [at], done = 0
+  while done < found.size {
+    for next in neighbors[found[done]] {
+      if belongs(@cells[next]) { _ = found.push_unique(next) }
+    }
+
+    done += 1
+  }
+
+  found.sorted()
+}
+
+pub fn Grid.white_group_at(self, at: Int) -> List<Int> { @joined(at, cell => cell == 'O') }
+
+// The area around this point, as far as White's stones.
+pub fn Grid.area_at(self, at: Int) -> List<Int> { @joined(at, cell => cell != 'O') }
+
+pub fn Grid.liberty_count(self, group: [Int]) -> Int {
+  Set.of(group.flat_map(at => neighbors[at]).filter(at => @cells[at] == '.')).size
+}
+
 pub fn Grid.is_legal(self) -> Bool {
   for at, cell in @cells {
     if cell != '.' and not @smothered_group(at).is_empty() { return false }
@@ -90,6 +113,14 @@ pub fn Grid.play(self, stone: u8, move: Int?) -> Grid? {
   if after.smothered_group(at).is_empty() { after } else { none }
 }
 
+// The same, but refusing a stone that the opponent could undo with one move.
+pub fn Grid.play_without_ko(self, stone: u8, move: Int?) -> Grid? {
+  after = try @play(stone, move)
+  at = move else return after
+  opponent: u8 = if stone == 'X' { 'O' } else { 'X' }
+  if neighbors[at].any(next => after.play(opponent, next) == self) { none } else { after }
+}
+
 // Ordinary go, in which nobody may retake a ko at once, with play limited to these moves.
 pub data Game { moves: List<Int?>, target: Int }
 
@@ -102,15 +133,19 @@ pub fn game(room: Points, target: Int) -> Game {
   Game { moves, target }
 }
 
-fn Game.wins(self, previous: Grid, now: Grid, move: Int?, limit: Int) -> Bool {
+pub fn Game.wins(self, previous: Grid, now: Grid, move: Int?, limit: Int) -> Bool {
   after = now.play('X', move) else return false
   if move is not none and after == previous { return false }
   if after.cells[@target] != 'O' { return true }
 
   limit > 1 and @moves.all(reply => {
     next = after.play('O', reply) else return true
-    reply is not none and next == now or @moves.any(again => @wins(after, next, again, limit - 1))
+    reply is not none and next == now or @can_win(after, next, limit - 1)
   })
+}
+
+pub fn Game.can_win(self, previous: Grid, now: Grid, limit: Int) -> Bool {
+  limit > 0 and @moves.any(move => @wins(previous, now, move, limit))
 }
 
 // Every first move that lets Black force the capture within `limit` black moves.
@@ -138,6 +173,20 @@ pub fn Game.is_safe_forever(self, start: Grid) -> Bool {
   }
 
   true
+}
+
+// Whether this white move makes sure that the target is safe forever within `limit` white moves.
+pub fn Game.lives_with(self, now: Grid, move: Int?, limit: Int) -> Bool {
+  after = now.play_without_ko('O', move) else return false
+  @is_safe_forever(after)
+    or limit > 1 and @moves.all(attack => {
+      next = after.play('X', attack) else return true
+      next.cells[@target] == 'O' and @can_live(next, limit - 1)
+    })
+}
+
+pub fn Game.can_live(self, now: Grid, limit: Int) -> Bool {
+  limit > 0 and @moves.any(move => @lives_with(now, move, limit))
 }
 
 // A room of ten points, after some random moves that are mostly White's.

@@ -63,10 +63,39 @@ pub fn pictures(svg: Str) -> List<Picture> {
   svg.split_text("<rect class=\"board\"").list()[1..].map(part => read_picture(part))
 }
 
+// What follows a heading such as "3. Capture in 2 moves". `pictures` has the problem or its
+// solution, and `tries` has the one picture under each "Wrong try".
+pub data Section { number: Int, limit: Int, pictures: List<Picture>, tries: List<Picture> }
+
+pub fn sections(svg: Str) -> List<Section> {
+  parts = svg.split_text(". Capture in ").list()
+  List.filled_by(parts.size - 1, at => {
+    variations = parts[at + 1].split_text("Wrong try ").list()
+    var tries = List<Picture>()
+    for index, variation in variations[1..] {
+      expect variation[0] == u8('A') + u8(index) and pictures(variation).size == 1
+      tries.append(pictures(variation))
+    }
+
+    Section {
+      number: number_in(parts[at].cut_last('>').1),
+      limit: number_in(parts[at + 1].cut(' ').0),
+      pictures: pictures(variations[0]),
+      tries,
+    }
+  })
+}
+
+// The position before the numbered stones were played.
+pub fn Picture.start(self) -> Grid {
+  var start = @drawn
+  for (_, at) in @numbers { start.cells[at] = '.' }
+  start
+}
+
 // Whether playing the numbered stones in order, by the model's rules, leaves just the solid ones.
 pub fn Picture.obeys_the_rules(self) -> Bool {
-  var now = @drawn
-  for (_, at) in @numbers { now.cells[at] = '.' }
+  var now = @start()
   if not now.is_legal() { return false }
 
   for (number, at) in @numbers.sorted() {

@@ -1,5 +1,7 @@
+import ./compose { Effort }
 import ./reader
 import ./samples
+import ./teacher
 
 fn sample_sheet(only: Part?) -> Text {
   draw([samples.exercise(samples.three_in_a_row, 4)], 7, only)
@@ -24,6 +26,29 @@ test "every picture has triangles on the stones to capture, and on no others" {
 test "the blue is on White's eyes, and only where White has lived" {
   expect reader.pictures(sample_sheet(none)).map(found => found.tinted)
     == [[], [], [], [], [0, 2], [0, 2]]
+}
+
+// A brief search settles for whatever it finds, so these problems are more varied than a real
+// sheet's.
+const brief = Effort { corners_per_batch: 2000, max_batches: 5 }
+
+test "a teacher finds nothing wrong with a long sheet of any length of problem" {
+  set_time_limit(120s)
+  limit = each(1..=5)
+  findings = teacher.check(draw(compose.compose(1, 12, brief, _ => limit), 1, none))
+  expect findings.limits == List.filled(12, limit)
+
+  // The longest problems are the likeliest to have passes, and answers of several white moves.
+  if limit == 5 {
+    expect findings.long_answer_count >= 5 and findings.pass_count >= 5
+  }
+}
+
+test "a teacher finds nothing wrong with a sheet from any seed" (seed: Int) {
+  set_time_limit(120s)
+  limit = seed.floor_mod(5) + 1
+  exercises = compose.compose(seed, 1, Effort { ..brief, max_batches: 20 }, _ => limit)
+  expect teacher.check(draw(exercises, seed, none)).limits == [limit]
 }
 
 test "the pupils' part gives nothing away" {

@@ -1,0 +1,116 @@
+// Checks a finished sheet as a teacher would. It knows only what's drawn there, and reads ahead by
+// the plain model of go.
+import ./model { Game, Grid }
+import ./reader { Picture }
+
+// One move of a line, with the board as it was before that and before the move before.
+data Step { previous: Grid, before: Grid, move: Int?, after: Grid }
+
+// Plays a line's numbered stones from the problem's position. A number that's missing is a pass.
+fn steps_of(problem: Picture, diagrams: [Picture], move_count: Int) -> List<Step> {
+  var steps = List<Step>(), previous = problem.solid, now = problem.solid
+  stones = Map.of_pairs(diagrams.flat_map(diagram => diagram.numbers))
+  expect stones.size == diagrams.sum(diagram => diagram.numbers.size)
+  expect stones.all((number, _) => 1 <= number <= move_count)
+  for number in 1..=move_count {
+    move: Int? = stones.get(number)
+    after = now.play(if number % 2 == 1 { 'X' } else { 'O' }, move) else panic("an illegal move")
+    expect move is none or after != previous
+    steps.push(Step { previous, before: now, move, after })
+    previous = replace(edit now, after)
+  }
+
+  // Each diagram takes up where the last one left off.
+  var shown = problem.solid
+  for diagram in diagrams {
+    expect diagram.obeys_the_rules()
+      and diagram.start() == shown
+      and diagram.marked == problem.marked
+    shown = diagram.solid
+  }
+
+  expect shown == now
+  steps
+}
+
+// Returns the first move.
+fn check_solution(game: Game, problem: Picture, diagrams: [Picture], limit: Int) -> Int? {
+  steps = steps_of(problem, diagrams, 2 * limit - 1)
+  expect game.winning_starts(problem.solid, limit) == [steps[0].move]
+  for at, step in steps {
+    left = limit - (at + 1) / 2
+    expect problem.marked.all(point => step.before.cells[point] == 'O')
+    if at % 2 == 0 {
+      expect game.wins(step.previous, step.before, step.move, left)
+      continue
+    }
+
+    // White holds out as long as can be, and passes only if no stone would, short of a ko.
+    expect not game.can_win(step.before, step.after, left - 1)
+    if step.move is not none { continue }
+    for move in game.moves {
+      after = step.before.play_without_ko('O', move) else continue
+      expect move is none or game.can_win(step.before, after, left - 1)
+    }
+  }
+
+  expect problem.marked.all(point => steps[steps.size - 1].after.cells[point] == '.')
+  expect diagrams.all(diagram => diagram.tinted.is_empty())
+  steps[0].move
+}
+
+// Returns the wrong move.
+fn check_try(game: Game, problem: Picture, diagram: Picture) -> Step {
+  last_number = diagram.numbers.map(((number, _)) => number).max() else panic("no stone is tried")
+  steps = steps_of(problem, [diagram], last_number.round_up(2))
+  expect steps.size <= 6 and game.is_safe_forever(diagram.solid)
+
+  // Each white move holds against any black one, and no other would make the eyes sooner.
+  for at in 1..steps.size by 2 {
+    expect game.lives_with(steps[at].before, steps[at].move, (steps.size - at + 1) / 2)
+    expect not game.can_live(steps[at].before, (steps.size - at - 1) / 2)
+  }
+
+  // The blue covers two or more whole areas that White surrounds.
+  eyes = Set.of(diagram.tinted.map(point => diagram.solid.area_at(point)))
+  expect eyes.size >= 2 and eyes.keys().flat_map(eye => eye).sorted() == diagram.tinted
+  expect diagram.tinted.all(point => diagram.solid.cells[point] != 'O' and game.moves.has(point))
+  steps[0]
+}
+
+// What a sheet turned out to have, so that a test can tell that it tried the hard cases.
+pub data Findings { limits: List<Int> = [], long_answer_count: Int = 0, pass_count: Int = 0 }
+
+pub fn check(svg: Str) -> Findings {
+  var findings = Findings {}
+  sections = reader.sections(svg)
+  count = sections.size / 2
+  expect sections.map(section => section.number) == List.filled_by(2 * count, at => at % count + 1)
+  for at, question in sections[..count] {
+    answer = sections[count + at]
+    [problem] = question.pictures else panic("a problem has one picture")
+    start = problem.solid
+    expect start.is_legal() and problem.numbers.is_empty() and problem.tinted.is_empty()
+    expect problem.marked.size >= 2 and problem.marked == start.white_group_at(problem.marked[0])
+    expect answer.limit == question.limit
+
+    game = model.game(start.room(), problem.marked[0])
+    key = check_solution(game, problem, answer.pictures, question.limit)
+    tries = answer.tries.map(diagram => check_try(game, problem, diagram))
+
+    // Every other legal stone is tried once, starting with those that leave the fewest liberties.
+    var wrong = game.moves.filter(
+      move => move is not none and move != key and start.play('X', move) is not none
+    )
+    wrong.sort_by(move => (start.play('X', move) else start).liberty_count(problem.marked))
+    expect tries.size >= 2 and tries.map(step => step.move) == wrong
+
+    findings.limits.push(question.limit)
+    findings.long_answer_count += answer.tries.count(diagram => diagram.numbers.size > 2)
+    findings.pass_count += 2 * question.limit
+      - 1
+      - answer.pictures.sum(diagram => diagram.numbers.size)
+  }
+
+  findings
+}
