@@ -20,3 +20,10 @@ test "a diagram numbers its stones, and outlines the captured ones" {
   picture.solid = picture.drawn
   expect not picture.obeys_the_rules()
 }
+
+test "the board has a line through every point of the largest room, its wall and beyond" {
+  svg = empty_board().text()
+  for column in 1..7 { expect svg.contains("M{28 + 40 * column} 28V248") }
+  for row in 1..6 { expect svg.contains("M28 {28 + 40 * row}H288") }
+  expect svg.contains("M28 248V28H288")
+}

@@ -11,7 +11,9 @@ pub data Picture {
   tinted: List<Int> = [],
 }
 
-fn attribute(element: Str, name: Str) -> Str? { (try element.cut_text(" {name}=\"").1).cut('"').0 }
+pub fn attribute(element: Str, name: Str) -> Str? {
+  (try element.cut_text(" {name}=\"").1).cut('"').0
+}
 
 fn number_in(text: Str?) -> Int { text?.to_int() else panic("the element has no such number") }
 
@@ -35,22 +37,40 @@ fn starts(element: Str, outline: Str) -> List<(Int, Int)> {
   })
 }
 
+// How light a paint is, from 0 to 255.
+fn lightness(paint: Str?) -> Int {
+  if paint == "url(#slate)" { return 0 }
+  if paint == "url(#shell)" { return 255 }
+  Int(paint?.slice(3, 5)?.parse_digits(16) else panic("the paint isn't a color"))
+}
+
+// A stone is told by its paint and its outline. What's drawn later covers what's drawn earlier, so
+// a number or a triangle has to come after its stone, and the blue before it.
 fn read_picture(svg: Str) -> Picture {
-  var picture = Picture { solid: model.grid(""), drawn: model.grid("") }
+  var picture = Picture { solid: model.grid(""), drawn: model.grid("") }, paints = Map<Int, Int>()
   for element in svg.split('<') {
-    for (x, y) in starts(element, "l9 15h-18z") { picture.marked.push(point_under(x, y + 10)) }
+    for (x, y) in starts(element, "l9 15h-18z") {
+      at = point_under(x, y + 10)
+      expect (lightness(attribute(element, "stroke")) - paints[at]).abs() >= 128
+      picture.marked.push(at)
+    }
+
     for (x, y) in starts(element, "h40v40h-40z") {
+      expect paints.is_empty()
       picture.tinted.push(point_under(x + 20, y + 20))
     }
 
-    class = attribute(element, "class") else continue
-    if class == "number" {
-      picture.numbers.push((number_in(element.cut('>').1), center(element, "x", "y")))
+    if attribute(element, "class") == "number" {
+      at = center(element, "x", "y")
+      expect (lightness(attribute(element, "fill")) - paints[at]).abs() >= 128
+      picture.numbers.push((number_in(element.cut('>').1), at))
     } else if element.starts_with("circle") {
       at = center(element, "cx", "cy")
-      expect picture.drawn.cells[at] == '.'
-      picture.drawn.cells[at] = if class.ends_with("black") { 'X' } else { 'O' }
-      if not class.starts_with("captured") { picture.solid.cells[at] = picture.drawn.cells[at] }
+      expect not paints.has(at)
+      paints[at] = lightness(attribute(element, "fill"))
+      picture.drawn.cells[at] = if paints[at] < 192 { 'X' } else { 'O' }
+      is_dashed = attribute(element, "stroke-dasharray") != "none"
+      if not is_dashed { picture.solid.cells[at] = picture.drawn.cells[at] }
     }
   }
 

@@ -1,4 +1,5 @@
 import ./compose { Effort }
+import ./page
 import ./reader
 import ./samples
 import ./teacher
@@ -55,6 +56,16 @@ test "the pupils' part gives nothing away" {
   svg = sample_sheet(:problems)
   expect reader.pictures(svg).map(found => found.numbers.size) == [0]
   expect not svg.contains("Solution")
+}
+
+test "a fold line parts the problems from the answers, only when there are both" {
+  boxes = page.read(sample_sheet(none)).boxes
+  [fold] = boxes.filter(box => box.kind is :fold) else panic("the sheet has one fold line")
+  expect boxes.filter(box => box.kind is :board).map(box => box.top > fold.top)
+    == [false, true, true, true, true, true]
+
+  part = page.read(sample_sheet(each(Part.all)))
+  expect part.is_tidy() and not part.boxes.any(box => box.kind is :fold)
 }
 
 test "the answers can be drawn by themselves" {

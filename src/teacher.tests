@@ -1,6 +1,7 @@
 // Checks a finished sheet as a teacher would. It knows only what's drawn there, and reads ahead by
 // the plain model of go.
 import ./model { Game, Grid }
+import ./page
 import ./reader { Picture }
 
 // One move of a line, with the board as it was before that and before the move before.
@@ -82,6 +83,7 @@ fn check_try(game: Game, problem: Picture, diagram: Picture) -> Step {
 pub data Findings { limits: List<Int> = [], long_answer_count: Int = 0, pass_count: Int = 0 }
 
 pub fn check(svg: Str) -> Findings {
+  expect page.read(svg).is_tidy()
   var findings = Findings {}
   sections = reader.sections(svg)
   count = sections.size / 2
