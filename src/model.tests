@@ -86,7 +86,8 @@ pub fn Grid.white_group_at(self, at: Int) -> List<Int> { @joined(at, cell => cel
 // The area around this point, as far as White's stones.
 pub fn Grid.area_at(self, at: Int) -> List<Int> { @joined(at, cell => cell != 'O') }
 
-pub fn Grid.liberty_count(self, group: [Int]) -> Int {
+pub fn Grid.liberty_count(self, white_stone: Int) -> Int {
+  group = @white_group_at(white_stone)
   Set.of(group.flat_map(at => neighbors[at]).filter(at => @cells[at] == '.')).size
 }
 

@@ -9,6 +9,7 @@ pub data Picture {
   numbers: List<(Int, Int)> = [],
   marked: List<Int> = [],
   tinted: List<Int> = [],
+  caption: List<Text> = [],
 }
 
 pub fn attribute(element: Str, name: Str) -> Str? {
@@ -64,6 +65,8 @@ fn read_picture(svg: Str) -> Picture {
       at = center(element, "x", "y")
       expect (lightness(attribute(element, "fill")) - paints[at]).abs() >= 128
       picture.numbers.push((number_in(element.cut('>').1), at))
+    } else if attribute(element, "font-size") == "13" and element.ends_with(".") {
+      picture.caption.push(element.cut('>').1 else panic("the element has words"))
     } else if element.starts_with("circle") {
       at = center(element, "cx", "cy")
       expect not paints.has(at)

@@ -34,6 +34,40 @@ fn steps_of(problem: Picture, diagrams: [Picture], move_count: Int) -> List<Step
   steps
 }
 
+fn in_words(count: Int, noun: Str) -> Text {
+  number = ["one", "two", "three", "four", "five", "six", "seven"].get(count - 1)
+  "{number else "{count}"} {noun}{if count > 1 { "s" } else { "" }}"
+}
+
+// What the caption should say of the move with this number.
+fn sentence(problem: Picture, key: Int?, steps: [Step], number: Int) -> Text {
+  Step { before, move, after, .. } = steps[number - 1]
+  (color, opponent) = if number % 2 == 1 { ("Black", u8('O')) } else { ("White", u8('X')) }
+  name = "{color} {number}"
+  point = move else return "{name} is a pass."
+  if after.cells[problem.marked[0]] != 'O' { return "{name} captures the group." }
+
+  taken = before.points(opponent).count() - after.points(opponent).count()
+  if taken > 0 { return "{name} takes {in_words(taken, "stone")}." }
+  if color == "White" {
+    is_vital = number == 2 and move == key
+    return if is_vital { "{name} gets the vital point." } else { "White answers at {number}." }
+  }
+
+  is_lost = steps[number..].any(later => later.after.cells[point] != 'X')
+  if is_lost and steps[0].move == key { return "{name} is a sacrifice." }
+  target = problem.marked[0]
+  if before.liberty_count(target) > 1 and after.liberty_count(target) == 1 {
+    return "{name} is atari."
+  }
+
+  if number == 1 { "Black starts at 1." } else { "Black goes on at {number}." }
+}
+
+fn story(problem: Picture, key: Int?, steps: [Step]) -> List<Text> {
+  List.filled_by(steps.size, at => sentence(problem, key, steps, at + 1))
+}
+
 // Returns the first move.
 fn check_solution(game: Game, problem: Picture, diagrams: [Picture], limit: Int) -> Int? {
   steps = steps_of(problem, diagrams, 2 * limit - 1)
@@ -57,11 +91,12 @@ fn check_solution(game: Game, problem: Picture, diagrams: [Picture], limit: Int)
 
   expect problem.marked.all(point => steps[steps.size - 1].after.cells[point] == '.')
   expect diagrams.all(diagram => diagram.tinted.is_empty())
+  expect diagrams.flat_map(diagram => diagram.caption) == story(problem, steps[0].move, steps)
   steps[0].move
 }
 
 // Returns the wrong move.
-fn check_try(game: Game, problem: Picture, diagram: Picture) -> Step {
+fn check_try(game: Game, problem: Picture, key: Int?, diagram: Picture) -> Int? {
   last_number = diagram.numbers.map(((number, _)) => number).max() else panic("no stone is tried")
   steps = steps_of(problem, [diagram], last_number.round_up(2))
   expect steps.size <= 6 and game.is_safe_forever(diagram.solid)
@@ -76,7 +111,9 @@ fn check_try(game: Game, problem: Picture, diagram: Picture) -> Step {
   eyes = Set.of(diagram.tinted.map(point => diagram.solid.area_at(point)))
   expect eyes.size >= 2 and eyes.keys().flat_map(eye => eye).sorted() == diagram.tinted
   expect diagram.tinted.all(point => diagram.solid.cells[point] != 'O' and game.moves.has(point))
-  steps[0]
+  expect diagram.caption
+    == story(problem, key, steps) + ["White lives with {in_words(eyes.size, "eye")}."]
+  steps[0].move
 }
 
 // What a sheet turned out to have, so that a test can tell that it tried the hard cases.
@@ -98,14 +135,14 @@ pub fn check(svg: Str) -> Findings {
 
     game = model.game(start.room(), problem.marked[0])
     key = check_solution(game, problem, answer.pictures, question.limit)
-    tries = answer.tries.map(diagram => check_try(game, problem, diagram))
+    tries = answer.tries.map(diagram => check_try(game, problem, key, diagram))
 
     // Every other legal stone is tried once, starting with those that leave the fewest liberties.
     var wrong = game.moves.filter(
       move => move is not none and move != key and start.play('X', move) is not none
     )
-    wrong.sort_by(move => (start.play('X', move) else start).liberty_count(problem.marked))
-    expect tries.size >= 2 and tries.map(step => step.move) == wrong
+    wrong.sort_by(move => (start.play('X', move) else start).liberty_count(problem.marked[0]))
+    expect tries.size >= 2 and tries == wrong
 
     findings.limits.push(question.limit)
     findings.long_answer_count += answer.tries.count(diagram => diagram.numbers.size > 2)
