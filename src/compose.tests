@@ -73,6 +73,15 @@ test "a mirror image counts as the same position and the same idea" {
   expect not is_same_position(across, bent) and not is_same_idea(across, bent)
 }
 
+test "positions differ if only their white stones do" {
+  // The black stones are the same, and are their own mirror image.
+  bent = samples.exercise("..OX .OOX OOOX XXXX", 4)
+  shifted = samples.exercise("..OX O.OX OOOX XXXX", 4)
+  expect not is_same_position(bent, shifted)
+}
+
+expect full_effort.corners_per_batch * full_effort.max_batches == 2_000_000
+
 test "a position that's on the sheet isn't chosen again, even if there's nothing else" {
   // Each call looks at the same few corners, so the problems among them are used up one by one.
   brief = Effort { corners_per_batch: 500, max_batches: 1 }

@@ -27,3 +27,18 @@ test "a problem is left out if its wrong tries are merely slow" {
   slow = samples.problem(".OX OOX XXX .XX XX", 1) else panic("the capture is the only start")
   expect Exercise.of(slow) is none
 }
+
+test "White may take three moves to make two eyes, but not four" {
+  three = samples.exercise("X..XOX XXXOOX OOOO.X XXXXXX", 1, target: 4)
+  expect three.refutations.map(line => line.turns.size) == [6, 6]
+
+  four = samples.problem(".XXOOX .OXXOX O.OOOX XXXXXX", 1, target: 3) else panic("it has one start")
+  after_try = four.board.play(:black, :stone(8)) else panic("the try is legal")
+  expect life.moves_to_live(four.fight, after_try, 9) == 4 and Exercise.of(four) is none
+}
+
+test "a problem is left out if a wrong try takes a ko" {
+  ko = samples.problem(".O.OX .OOXX .XXX OOX XXX", 1, target: 24) else panic("it has one start")
+  expect ko.board.play(:black, :stone(2)) is not none and Line(ko).then(:stone(2)) is none
+  expect Exercise.of(ko) is none
+}

@@ -30,6 +30,14 @@ test "four points in a row can afford a pass, which takes a move longer" {
   expect lives_with(fight, grid.board(), :pass, 2) and not lives_with(fight, grid.board(), :pass, 1)
 }
 
+test "taking a ko is never White's way to live, even with two eyes already" {
+  start = board(".O.O OOOO XX .X XO O")
+  fight = Fight(Points {}.complement(), point_at(1, 0))
+  expect start.play(:white, :stone(point_at(0, 3))) is not none
+  expect lives_with(fight, start, :pass, 1)
+  expect not lives_with(fight, start, :stone(point_at(0, 3)), 1)
+}
+
 test "a group has its eyes exactly when no run of black moves captures it" {
   var rng = random.new(1), alive_count = 0
   for _ in 0..2000 {
