@@ -4,7 +4,7 @@ import random { Rng }
 import ./board { Board }
 import ./corner
 import ./exercise { Exercise }
-import ./points { Points, column_of, point_at, row_of }
+import ./points { Points, column_of, point_at, row_of, same_points_are_equal }
 import ./problem { MoveCount, Problem }
 
 pub data RanOut { made: Int }
@@ -46,12 +46,30 @@ fn appeal(exercise: Exercise) -> Int {
 
 // Reflects points in the diagonal through the corner.
 fn mirrored(set: Points) -> Points {
+  claim every point in 0..64 { result.has(point) == set.has(8 * (point % 8) + point / 8) }
+
   Points.of(set.list().map(point => point_at(row_of(point), column_of(point))))
 }
 
+spec fn is_reflection(a: Board, b: Board) -> Bool {
+  every point in 0..64 {
+    other = 8 * (point % 8) + point / 8
+    a.black.has(point) == b.black.has(other) and a.white.has(point) == b.white.has(other)
+  }
+}
+
 fn is_same_position(a: Exercise, b: Exercise) -> Bool {
+  claim if a.problem.board == b.problem.board or is_reflection(a.problem.board, b.problem.board) {
+    result
+  }
+
   (ours, theirs) = (a.problem.board, b.problem.board)
-  ours == theirs or ours == Board { black: mirrored(theirs.black), white: mirrored(theirs.white) }
+  if ours == theirs { return true }
+
+  reflected = Board { black: mirrored(theirs.black), white: mirrored(theirs.white) }
+  proof same_points_are_equal(ours.black, reflected.black)
+  proof same_points_are_equal(ours.white, reflected.white)
+  ours == reflected
 }
 
 // Whether two solutions are played on the same points, so that one would give the other away.

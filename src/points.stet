@@ -19,6 +19,8 @@ const last_column: u64 = 0x8080_8080_8080_8080
 pub fn Points.only(point: Point) -> Points { Points { bits: u64(1) <<% point } }
 
 pub fn Points.of(points: [Point]) -> Points {
+  claim every point in 0..64 { result.has(point) == points.has(point) }
+
   var set = Points {}
   for point in points { set = set.plus(Points.only(point)) }
   set
@@ -48,8 +50,12 @@ pub fn Points.overlaps(self, other: Points) -> Bool {
 }
 
 pub fn Points.list(self) -> List<Point> {
+  claim every point in 0..64 { result.has(point) == @has(point) }
+
   var points = List<Point>(), rest = self
   while rest.first() is some(point) {
+    invariant every at in 0..64 { @has(at) == (points.has(at) or rest.has(at)) }
+
     points.push(point)
     rest = rest.minus(Points.only(point))
   }
@@ -309,4 +315,12 @@ pub proof fn counts_grow(set: Points, larger: Points) {
 
 pub proof fn counts_differ_by_one(set: Points, point: Point) {
   claim set.minus(Points.only(point)).count() >= set.count() - 1
+}
+
+pub proof fn same_points_are_equal(a: Points, b: Points) {
+  claim if every point in 0..64 { a.has(point) == b.has(point) } { a == b }
+
+  prove if every point in 0..64 { a.has(point) == b.has(point) } {
+    a.is_within(b) and b.is_within(a)
+  }
 }
