@@ -110,9 +110,6 @@ pub proof fn play_keeps_board_legal(board: Board, color: Color, move: Move) {
     spec other = color.opponent()
     survivors_breathe(placed.stones(other), placed.empty(), after.stones(other), after.empty())
     friends_breathe(board.stones(color), board.empty(), point, after.stones(color), after.empty())
-    prove every at in 0..64 {
-      not (after.stones(color).has(at) and after.stones(other).has(at))
-    }
   }
 }
 

@@ -169,10 +169,8 @@ fn refute(problem: Problem, line: Line) -> Line? {
   answered =
     try continued(problem, line, turn => { life.lives_with(fight, turn.before, turn.move, needed) })
 
-  prove life.will_live(fight, answered.board, needed - 1)
   proof life.more_time_is_no_harm(fight, answered.board, needed - 1, left - 1)
   prove keeps_white_safe(problem, answered.last_turn())
-  prove every turn in answered.turns { keeps_white_safe(problem, turn) }
   if needed == 1 { return answered }
   pressed =
     try continued(problem, answered, turn => not life.can_live(fight, turn.after, needed - 2))

@@ -147,10 +147,6 @@ pub fn lives_with(fight: Fight, board: Board, move: Move, limit: Int) -> Bool {
     if fight.is_won(next) or not can_live(fight, next, limit - 1) { return false }
   }
 
-  prove every attack: Move {
-    if is_in_room(fight.room, attack) { fight.moves.has(attack) }
-  }
-
   proof every_attack_is_met(fight, after, limit - 1)
   true
 }

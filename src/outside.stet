@@ -39,7 +39,6 @@ pub proof fn outside_changes_nothing(games: Games, board: Board, move: Move, lim
   }
 
   spec start = Position { previous: board, board, liberties: limit + 1 }
-  prove games.match_up(start, start) and games.was_quiet(start)
   if games.wins(games.narrow, start, move, limit) {
     win_carries_out(games, start, start, move, limit)
   }
@@ -63,9 +62,6 @@ pub proof fn escape_holds_outside(
   claim not games.wide.forces(games.rule, previous, board, move, limit)
 
   spec start = Position { previous, board, liberties: time + 1 }
-  prove games.match_up(start, start)
-    and games.was_quiet(start)
-    and games.only_black_went_out(board, board)
   escape_carries_out(games, start, start, time, move, limit)
 }
 
@@ -140,6 +136,7 @@ proof fn inside_move_is_copied(
   if games.play(from, color, move) is some(next) {
     inside_move_stays_inside(wall, room, from.board, color, move, next.board, from.liberties)
     if move is :stone(point) {
+      // Each game's wall has a liberty outside, though it needn't be the same one.
       wall_has_a_liberty(wall, room, from.board, from.liberties)
       wall_has_a_liberty(wall, room, to.board, to.liberties)
       near_side_plays_alike(wall, room, from.board, to.board, color, point, next.board)
@@ -192,7 +189,6 @@ proof fn win_carries_out(games: Games, narrow: Position, wide: Position, move: M
       move_is_matched(games, wide_2, narrow_2, :white, reply)
       if games.play(wide_2, :white, reply) is some(wide_3)
           and games.play(narrow_2, :white, games.inside(reply)) is some(narrow_3) {
-        matching_goes_both_ways(games, wide_3, narrow_3)
         prove games.can_win(games.narrow, narrow_3, limit - 1)
         prove every again: Move {
           if games.wins(games.narrow, narrow_3, again, limit - 1) {
@@ -229,7 +225,6 @@ proof fn win_carries_in(games: Games, narrow: Position, wide: Position, move: Mo
       inside_move_is_copied(games, narrow_2, wide_2, :white, reply)
       if games.play(narrow_2, :white, reply) is some(narrow_3)
           and games.play(wide_2, :white, reply) is some(wide_3) {
-        matching_goes_both_ways(games, narrow_3, wide_3)
         prove is_in_room(games.wide.room, reply)
         prove games.can_win(games.wide, wide_3, limit - 1)
         prove every again: Move {
@@ -304,16 +299,7 @@ proof fn escape_carries_out(
       }
     }
 
-    prove any reply: Move {
-      is_in_room(room, reply) and saves(games.narrow, narrow_2.board, reply, time)
-    }
-
     prove any reply: Move { games.defends(wide_2, reply, limit - 1) }
-    prove every reply: Move {
-      if games.defends(wide_2, reply, limit - 1) { not games.wins(games.wide, wide, move, limit) }
-    } by {
-      one_defense_is_enough(games, wide, move, wide_2, reply, limit)
-    }
   }
 }
 
@@ -323,17 +309,4 @@ spec fn Games.defends(self, from: Position, reply: Move, limit: Int) -> Bool {
   is_in_room(@wide.room, reply)
     and @play(from, :white, reply) is some(next)
     and not @can_win(@wide, next, limit)
-}
-
-proof fn one_defense_is_enough(
-  games: Games,
-  from: Position,
-  move: Move,
-  next: Position,
-  reply: Move,
-  limit: Int,
-) {
-  require games.play(from, :black, move) == next and next.board.white.has(games.wide.target)
-  require games.defends(next, reply, limit - 1)
-  claim not games.wins(games.wide, from, move, limit)
 }

@@ -191,10 +191,6 @@ pub proof fn nothing_else_is_joined(path: Points, ends: Points, set: Points) {
   } by {
     no_walk_is_missed(walk.steps, path, point, ends, set)
   }
-
-  prove every point in 0..64 {
-    if path.joined_to(ends).has(point) { set.has(point) }
-  }
 }
 
 // Whether none of these points is next to `part` without being in it.
@@ -208,13 +204,6 @@ pub spec fn Points.is_cut_around(self, part: Points) -> Bool {
 pub proof fn neighbors_are_mutual(a: Points, b: Points) {
   require not a.neighbors().overlaps(b)
   claim not b.neighbors().overlaps(a)
-
-  prove every at in 0..64 { not (b.neighbors().has(at) and a.has(at)) } by {
-    prove if at % 8 > 0 and a.has(at) { a.neighbors().has(at - 1) }
-    prove if at % 8 < 7 and a.has(at) { a.neighbors().has(at + 1) }
-    prove if at >= 8 and a.has(at) { a.neighbors().has(at - 8) }
-    prove if at < 56 and a.has(at) { a.neighbors().has(at + 8) }
-  }
 }
 
 // Whether these points hang together, so that no part of them is cut off from the rest.
@@ -296,10 +285,6 @@ pub fn Points.groups(self) -> List<Points> {
     prove @is_cut_around(group)
     proof neighbors_are_mutual(group, rest.minus(group))
     prove @is_cut_around(rest.minus(group))
-    prove @has_group(group)
-    prove every other in groups {
-      not other.overlaps(group) and not other.overlaps(rest.minus(group))
-    }
 
     groups.push(group)
     rest = rest.minus(group)
@@ -319,8 +304,4 @@ pub proof fn counts_differ_by_one(set: Points, point: Point) {
 
 pub proof fn same_points_are_equal(a: Points, b: Points) {
   claim if every point in 0..64 { a.has(point) == b.has(point) } { a == b }
-
-  prove if every point in 0..64 { a.has(point) == b.has(point) } {
-    a.is_within(b) and b.is_within(a)
-  }
 }

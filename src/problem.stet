@@ -67,7 +67,6 @@ pub proof fn pupil_is_judged_fairly(problem: Problem, start: Move) {
     == (start == :stone(problem.key))
 
   prove problem.board.play(:white, :pass) == problem.board
-  prove follows(problem.board, :white, problem.board)
 }
 
 // The answer is the same if both sides may play outside the wall, even on the whole board.

@@ -163,7 +163,6 @@ pub proof fn Fight.last_move_captures(self, board: Board, move: Move) {
   claim board.play(:black, move) is some(after) and not after.white.has(@target)
 
   prove board.play(:white, :pass) == board
-  prove follows(board, :white, board)
   prove @forces(ordinary_ko, board, board, move, 1)
   prove is_in_room(@room, :pass)
 }

@@ -25,7 +25,6 @@ pub fn is_secure(room: Points, board: Board) -> Bool {
 
   wall = board.black.minus(room)
   [group] = wall.groups() else return false
-  prove group.is_within(wall) and wall.is_within(group)
   prove group == wall
   board.white.is_within(room)
     and room.neighbors().is_within(room.plus(group))
@@ -110,7 +109,6 @@ pub proof fn inside_move_stays_inside(
     far_side_is_untouched(wall, outside, board, color, point, after)
     play_keeps_board_legal(board, color, move)
     prove agree(room.complement(), board, after)
-    prove board.liberties(wall).minus(room).is_within(after.liberties(wall).minus(room))
     counts_grow(board.liberties(wall).minus(room), after.liberties(wall).minus(room))
   }
 }
@@ -135,7 +133,6 @@ pub proof fn outside_move_stays_outside(
     prove kept.overlaps(kept)
     far_side_is_untouched(wall, room, board, color, point, after)
     play_keeps_board_legal(board, color, move)
-    prove kept.is_within(after.liberties(wall).minus(room)) by { cases color }
     counts_grow(kept, after.liberties(wall).minus(room))
   }
 }

@@ -33,8 +33,6 @@ proof fn wall_breathes(wall: Points, region: Points, board: Board) {
   require board.has_wall(wall) and board.has_liberty_beyond(wall, region)
   claim wall.is_within(board.breathing(:black))
 
-  prove wall.neighbors().overlaps(board.empty())
-
   if not board.empty().neighbors().overlaps(wall) { neighbors_are_mutual(board.empty(), wall) }
   group_is_joined_whole(board.black, board.empty().neighbors(), wall)
 }
@@ -65,9 +63,6 @@ proof fn breath_carries_over(wall: Points, region: Points, a: Board, b: Board, c
   }
 
   nothing_else_is_joined(a.stones(color), a.empty().neighbors(), set)
-  prove every at in 0..64 {
-    if a.breathing(color).has(at) { set.has(at) }
-  }
 }
 
 // A stone that's played beyond a region changes nothing in it, if it leaves the wall a liberty.
@@ -86,11 +81,8 @@ pub proof fn far_side_is_untouched(
   claim agree(region, board, after) and after.has_wall(wall)
 
   spec placed = board.with_stone(color, point)
-  prove placed.has_wall(wall) and agree(region, board, placed)
   wall_breathes(wall, Points.only(point), placed)
   breath_carries_over(wall, region, board, placed, color.opponent())
-  prove after.has_wall(wall) by { cases color }
-  prove agree(region, board, after) by { cases color }
 }
 
 proof fn captures_agree(wall: Points, region: Points, a: Board, b: Board, color: Color) {
@@ -102,6 +94,7 @@ proof fn captures_agree(wall: Points, region: Points, a: Board, b: Board, color:
     and b.without_captured(color).has_liberty_beyond(wall, region)
   claim a.without_captured(color).has_wall(wall)
 
+  // A stone that breathes on either board breathes on the other.
   wall_breathes(wall, region, a)
   wall_breathes(wall, region, b)
   breath_carries_over(wall, region, a, b, color)
@@ -126,7 +119,6 @@ pub proof fn near_side_plays_alike(
 
   spec placed = b.with_stone(color, point)
   spec other = placed.without_captured(color.opponent())
-  prove agree(region, a.with_stone(color, point), placed)
   captures_agree(wall, region, a.with_stone(color, point), placed, color.opponent())
   wall_breathes(wall, region, other)
   breath_carries_over(wall, region, after, other, color)

@@ -64,7 +64,6 @@ proof fn eye_has_a_liberty(board: Board, alive: Points, area: Points, group: Poi
     spec outside = board.black.minus(area)
     neighbors_are_mutual(area, outside.plus(board.empty()))
     nothing_else_is_joined(board.black, board.empty().neighbors(), outside)
-    prove board.black.joined_to(board.empty().neighbors()).is_within(outside)
     prove every at in 0..64 {
       if board.black.has(at) { outside.has(at) }
     }
@@ -87,9 +86,6 @@ proof fn group_outlasts_a_stone(
 
   eye_has_a_liberty(board, alive, group.first, group.stones)
   eye_has_a_liberty(board, alive, group.second, group.stones)
-  prove any at in 0..64 {
-    at != point and board.empty().has(at) and group.stones.neighbors().has(at)
-  }
 
   group_with_a_liberty_stays(board, :black, point, next, group.stones)
 }
@@ -110,6 +106,8 @@ proof fn eyes_outlast_a_stone(board: Board, alive: Points, at: Point, point: Poi
     }
   } by {
     group_outlasts_a_stone(board, alive, group, point, next)
+
+    // The same two areas are still its eyes.
     eye_stays_sound(board, alive, group.first, group.stones, next)
     eye_stays_sound(board, alive, group.second, group.stones, next)
   }
@@ -120,7 +118,6 @@ proof fn all_outlast_a_stone(board: Board, alive: Points, point: Point, next: Bo
   require board.play(:black, :stone(point)) == next
   claim live_together(next, alive)
 
-  prove is_pressed(board, next)
   prove every at in 0..64 {
     if alive.has(at) { has_eyes_at(next, alive, at) and next.white.has(at) }
   } by {
@@ -157,6 +154,7 @@ pub proof fn more_black_stones_are_no_harm(board: Board, target: Point, next: Bo
       if has_two_eyes(board, alive, group) { has_two_eyes(next, alive, group) }
     }
   } by {
+    // The same two areas are still its eyes.
     eye_stays_sound(board, alive, group.first, group.stones, next)
     eye_stays_sound(board, alive, group.second, group.stones, next)
   }
