@@ -104,11 +104,16 @@ pub fn Fight.wins_with(self, board: Board, move: Move, limit: Int, barred: Color
   if limit <= 0 { return false }
   after = play_barring(barred, board, :black, move) else return false
   proof only_a_ko_repeats(board, :black, move)
-  if @is_won(after) { return true }
+  if @is_won(after) {
+    proof if barred is :black { @no_defense_is_left(board, move, after, limit) }
+    return true
+  }
 
   // White can always pass, so a last move that doesn't capture has failed.
-  prove is_in_room(@room, :pass)
-  if limit == 1 { return false }
+  if limit == 1 {
+    proof @one_defense_is_enough(board, move, after, :pass, after, limit)
+    return false
+  }
 
   prove follows(board, :black, after)
   for at, reply in @moves {
@@ -125,12 +130,16 @@ pub fn Fight.wins_with(self, board: Board, move: Move, limit: Int, barred: Color
     // When White is barred, no ko rule forbids this reply.
     proof only_a_ko_repeats(after, :white, reply)
     if @winning_move(next, limit - 1, barred) is none {
-      prove follows(after, :white, next) and is_in_room(@room, reply)
+      prove is_in_room(@room, reply)
+      proof if barred is :white {
+        @one_defense_is_enough(board, move, after, reply, next, limit)
+      }
 
       return false
     }
   }
 
+  proof if barred is :black { @no_defense_is_left(board, move, after, limit) }
   true
 }
 
@@ -146,6 +155,56 @@ pub fn Fight.winning_move(self, board: Board, limit: Int, barred: Color) -> Move
   }
 
   none
+}
+
+// A black move that doesn't take a ko wins under every ko rule if it captures, or if every reply
+// loses.
+proof fn Fight.no_defense_is_left(self, board: Board, move: Move, after: Board, limit: Int) {
+  require limit > 0 and is_in_room(@room, move) and board.play(:black, move) == after
+  require move is :pass or not follows(after, :white, board)
+  require not after.white.has(@target) or every reply in @moves {
+    if after.play(:white, reply) is some(next) {
+      any again: Move { @is_certain(next, again, limit - 1, true) }
+    }
+  }
+
+  claim @is_certain(board, move, limit, true)
+
+  prove every reply: Move {
+    if after.white.has(@target)
+        and is_in_room(@room, reply)
+        and after.play(:white, reply) is some(next) {
+      every rule: KoRule {
+        any again: Move { @forces(rule, after, next, again, limit - 1) }
+      }
+    }
+  } by {
+    prove @moves.has(reply)
+    if after.play(:white, reply) is some(next) { prove follows(after, :white, next) }
+  }
+}
+
+// A black move fails under every ko rule if White has one good reply that doesn't take a ko.
+proof fn Fight.one_defense_is_enough(
+  self,
+  board: Board,
+  move: Move,
+  after: Board,
+  reply: Move,
+  next: Board,
+  limit: Int,
+) {
+  require board.play(:black, move) == after and after.white.has(@target)
+  require is_in_room(@room, reply) and after.play(:white, reply) == next
+  require reply is :pass or next != board
+  require every again: Move { @is_certain(next, again, limit - 1, false) }
+  claim @is_certain(board, move, limit, false)
+
+  prove follows(after, :white, next)
+  prove every rule: KoRule { outcome(rule, board, after, :white, reply) == next }
+  prove every rule: KoRule {
+    every again: Move { not @forces(rule, after, next, again, limit - 1) }
+  }
 }
 
 // A stone that brings back the board from before the opponent's move always takes a ko.
