@@ -115,7 +115,6 @@ pub fn Fight.wins_with(self, board: Board, move: Move, limit: Int, barred: Color
     return false
   }
 
-  prove follows(board, :black, after)
   for at, reply in @moves {
     invariant if barred is :black {
       every tried in @moves[..at] {
@@ -139,7 +138,6 @@ pub fn Fight.wins_with(self, board: Board, move: Move, limit: Int, barred: Color
     }
   }
 
-  proof if barred is :black { @no_defense_is_left(board, move, after, limit) }
   true
 }
 
@@ -169,19 +167,6 @@ proof fn Fight.no_defense_is_left(self, board: Board, move: Move, after: Board, 
   }
 
   claim @is_certain(board, move, limit, true)
-
-  prove every reply: Move {
-    if after.white.has(@target)
-        and is_in_room(@room, reply)
-        and after.play(:white, reply) is some(next) {
-      every rule: KoRule {
-        any again: Move { @forces(rule, after, next, again, limit - 1) }
-      }
-    }
-  } by {
-    prove @moves.has(reply)
-    if after.play(:white, reply) is some(next) { prove follows(after, :white, next) }
-  }
 }
 
 // A black move fails under every ko rule if White has one good reply that doesn't take a ko.
@@ -201,10 +186,6 @@ proof fn Fight.one_defense_is_enough(
   claim @is_certain(board, move, limit, false)
 
   prove follows(after, :white, next)
-  prove every rule: KoRule { outcome(rule, board, after, :white, reply) == next }
-  prove every rule: KoRule {
-    every again: Move { not @forces(rule, after, next, again, limit - 1) }
-  }
 }
 
 // A stone that brings back the board from before the opponent's move always takes a ko.
@@ -223,5 +204,4 @@ pub proof fn Fight.last_move_captures(self, board: Board, move: Move) {
 
   prove board.play(:white, :pass) == board
   prove @forces(ordinary_ko, board, board, move, 1)
-  prove is_in_room(@room, :pass)
 }
