@@ -15,6 +15,7 @@
 
 ## Other rules
 - Black always moves first, in the top left corner. The room inside the wall is at most 5 points by 4, and has three to six empty points.
+- The wall is one black group with at least six liberties outside, and every white stone is inside it.
 - The marked stones are one group of at least two. Suicide is illegal.
 - A problem has at least two wrong tries. Each has to let White force two eyes within three white moves, in one diagram. A position with a try that's merely slow, or that ends in a standoff (seki), is left out.
 - A solution shows White's longest resistance. White passes only when no stone, short of taking a ko, would hold out as long.

@@ -16,24 +16,44 @@ The exit code is 1 if it runs out of new problems, 2 for a wrong option, and 3 i
 
 ## What's proved
 
-- With both sides passing or playing anywhere inside the wall, one first move forces the capture within the stated number of moves, against any defense. No other stone or pass does, and it can't be done in fewer moves.
-- That stays true whether Black, White, both or neither may retake a ko at once.
+The problems:
+
+- With both sides passing or playing anywhere inside the wall, one first move forces the capture within the stated number of moves, against any defense. No other stone or pass does, and it can't be done in fewer moves. That stays true whether Black, White, both or neither may retake a ko at once.
+- The answer is the same if both sides may also play outside the wall, starting with no ko to be retaken.
+- The wall can't be captured until more stones have been played outside it than the problem has black moves. So White can't do it in time, unless Black helps by filling the wall's own liberties.
+- The stones to capture are one whole white group, and a move takes all of them or none.
+- No position is on a sheet twice, even mirrored. If the problems run out, the exit code is 1, and no sheet is printed or saved.
+
+The answers:
+
+- A solution starts with the winning move, and captures on the last move allowed. Each black move in it still forces the capture in time, and each white one makes Black use all the moves that are left.
+- Every other legal first stone inside the wall has a line that starts with it. That line ends when White has two eyes, within three white moves, and no run of black moves can then capture the stones.
+- After each white move in such a line, Black can't force the capture in any number of moves, inside the wall or outside it, whoever may retake a ko.
+
+The rules of go:
+
 - A move removes exactly the opposing groups that it leaves with no empty neighboring point. It's refused only on a taken point or as suicide.
-- In the lines of play that diagrams are drawn from, the sides take turns, every move is legal, no ko is taken, and no group is left without an empty neighboring point.
+- In every line of play, the sides take turns, every move is legal, no ko is taken, and no group is left without an empty neighboring point. Cutting a line into diagrams keeps each move, once and in order.
 
-## What's checked on every run
+## Where the proofs stop
 
-- The solution that's shown starts with the winning move, and captures on the last move allowed.
+- They're about the positions and lines that the sheet is drawn from. The drawing is only tested.
+- The board is the 8 points by 8 nearest the corner, so "outside the wall" means the rest of those.
+- They say that a problem that's kept is right. That any are found, and that good ones aren't left out, is only tested.
+
+No rule rests on a check that stops the program at run time.
 
 ## What's only tested
 
-The tests compare the program with a slow, plain model of go, in src/model.tests.
+src/teacher.tests reads whole sheets back from the SVG, and solves them again with a slow, plain model of go, in src/model.tests. It covers problems of every length, and checks:
 
-- Every other legal first stone inside the wall gets a diagram, and at its end the marked stones can never be captured.
-- The wall has more liberties outside than White has moves, and playing outside it changes nothing.
-- The pictures show the right stones and numbers. The tests read them back from the SVG and replay them.
-- The captions, the layout, the preference for sacrifices, and telling a repeat or a mirror image from a new problem.
+- That the pictures show the right stones, numbers, triangles and blue eyes, and that the captions are true.
+- That everything is on the page, and no diagram or line of words covers another. The width of words is estimated.
+- That each problem has at least two wrong tries, each shown once, in one diagram and in the right order.
+- That White answers a wrong try by the quickest way, and passes in a solution only when no stone would do.
+
+Other tests cover the size of the room, the preference for sacrifices, the fold line and the options.
 
 ## The code
 
-In src/, `points` and `board` have the rules of go, and `search` and `life` read ahead for Black and for White. `problem`, `line` and `exercise` turn a position into a problem with answers. `corner` makes random positions, and `compose` chooses among them. `picture`, `captions` and `sheet` draw the result.
+In src/, `points` and `board` have the rules of go, and `search` and `life` read ahead for Black and for White. `wall` says when a wall is secure, and `outside` proves that play beyond one changes nothing. `problem`, `line` and `exercise` turn a position into a problem with answers. `corner` makes random positions, and `compose` chooses among them. `picture`, `captions` and `sheet` draw the result. src/proofs/ has the longer lemmas of `board` and `life`.
