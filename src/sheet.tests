@@ -45,6 +45,14 @@ test "a teacher finds nothing wrong with a long sheet of any length of problem" 
   }
 }
 
+test "a problem doesn't come twice with another wall around it" {
+  set_time_limit(120s)
+
+  // Each of these seeds finds a problem inside two different walls, and with 2 it's mirrored too.
+  seed = each(2, 5)
+  expect teacher.check(draw(compose.compose(seed, 24, brief, _ => 3), seed, none)).limits.size == 24
+}
+
 test "a teacher finds nothing wrong with a sheet from any seed" (seed: Int) {
   set_time_limit(120s)
   limit = seed.floor_mod(5) + 1

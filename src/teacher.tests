@@ -116,12 +116,25 @@ fn check_try(game: Game, problem: Picture, key: Int?, diagram: Picture) -> Int? 
   steps[0].move
 }
 
+// The white stones and the empty points inside the wall, with every other point filled in black.
+fn without_outside(start: Grid) -> Grid {
+  var inside = start
+  for at in start.room().complement().list() { inside.cells[at] = 'X' }
+  inside
+}
+
+fn mirrored(grid: Grid) -> Grid {
+  var image = grid
+  for at, cell in grid.cells { image.cells[at % 8 * 8 + at / 8] = cell }
+  image
+}
+
 // What a sheet turned out to have, so that a test can tell that it tried the hard cases.
 pub data Findings { limits: List<Int> = [], long_answer_count: Int = 0, pass_count: Int = 0 }
 
 pub fn check(svg: Str) -> Findings {
   expect page.read(svg).is_tidy()
-  var findings = Findings {}
+  var findings = Findings {}, seen = Set<Grid>()
   sections = reader.sections(svg)
   count = sections.size / 2
   expect sections.map(section => section.number) == List.filled_by(2 * count, at => at % count + 1)
@@ -132,6 +145,11 @@ pub fn check(svg: Str) -> Findings {
     expect start.is_legal() and problem.numbers.is_empty() and problem.tinted.is_empty()
     expect problem.marked.size >= 2 and problem.marked == start.white_group_at(problem.marked[0])
     expect answer.limit == question.limit
+
+    // A problem isn't made new by a mirror, or by a wall of another shape.
+    inside = without_outside(start)
+    expect not seen.has(inside) and not seen.has(mirrored(inside))
+    seen.add(inside)
 
     game = model.game(start.room(), problem.marked[0])
     key = check_solution(game, problem, answer.pictures, question.limit)
