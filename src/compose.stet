@@ -51,17 +51,30 @@ fn mirrored(set: Points) -> Points {
   Points.of(set.list().map(point => point_at(row_of(point), column_of(point))))
 }
 
-spec fn is_reflection(a: Board, b: Board) -> Bool {
+// Whether two exercises set the same problem, even mirrored. To be new, one has to differ from the
+// other at a point that's in play. The shape of the wall makes no difference to a pupil.
+spec fn is_repeat(a: Exercise, b: Exercise) -> Bool {
+  opaque
+  looks_alike(a.problem, b.problem, false) or looks_alike(a.problem, b.problem, true)
+}
+
+spec fn looks_alike(a: Problem, b: Problem, is_mirrored: Bool) -> Bool {
   every point in 0..64 {
-    other = 8 * (point % 8) + point / 8
-    a.black.has(point) == b.black.has(other) and a.white.has(point) == b.white.has(other)
+    other = if is_mirrored { 8 * (point % 8) + point / 8 } else { point }
+    if is_in_play(a, point) or is_in_play(b, other) {
+      a.board.black.has(point) == b.board.black.has(other)
+        and a.board.white.has(point) == b.board.white.has(other)
+    }
   }
 }
 
+// A white stone or an empty point, inside the wall.
+spec fn is_in_play(problem: Problem, point: Int) -> Bool {
+  problem.fight.room.has(point) and not problem.board.black.has(point)
+}
+
 fn is_same_position(a: Exercise, b: Exercise) -> Bool {
-  claim if a.problem.board == b.problem.board or is_reflection(a.problem.board, b.problem.board) {
-    result
-  }
+  claim result == is_repeat(a, b)
 
   (ours, theirs) = (a.problem.board, b.problem.board)
   if ours == theirs { return true }
@@ -95,7 +108,7 @@ fn rank(exercise: Exercise, chosen: [Exercise]) -> Rank {
 // Searches batches of corners until one has a new sacrifice, and returns the best that it saw.
 fn next_exercise(edit rng: Rng, effort: Effort, limit: MoveCount, chosen: [Exercise]) -> Exercise? {
   claim if result is some(found) {
-    every other in chosen { not is_same_position(found, other) }
+    every other in chosen { not is_repeat(found, other) }
   }
 
   var best: Exercise? = none
@@ -126,7 +139,7 @@ pub fn compose(
 ) -> List<Exercise> {
   claim if succeeds {
     result.size == max(count, 0) and every at, exercise in result {
-      every earlier in result[..at] { not is_same_position(exercise, earlier) }
+      every earlier in result[..at] { not is_repeat(exercise, earlier) }
     }
   }
 
