@@ -22,7 +22,7 @@ The problems:
 - The answer is the same if both sides may also play outside the wall, starting with no ko to be retaken.
 - The wall can't be captured until more stones have been played outside it than the problem has black moves. So White can't do it in time, unless Black helps by filling the wall's own liberties.
 - The stones to capture are one whole white group, and a move takes all of them or none.
-- No position is on a sheet twice, even mirrored. If the problems run out, the exit code is 1, and no sheet is printed or saved.
+- No position is on a sheet twice, even mirrored or inside a wall of another shape. If the problems run out, the exit code is 1, and no sheet is printed or saved.
 
 The answers:
 
@@ -49,6 +49,7 @@ src/teacher.tests reads whole sheets back from the SVG, and solves them again wi
 
 - That the pictures show the right stones, numbers, triangles and blue eyes, and that the captions are true.
 - That everything is on the page, and no diagram or line of words covers another. The width of words is estimated.
+- That the problems, as they are drawn, all differ inside their walls.
 - That each problem has at least two wrong tries, each shown once, in one diagram and in the right order.
 - That White answers a wrong try by the quickest way, and passes in a solution only when no stone would do.
 

@@ -1,7 +1,6 @@
 // Chooses a sheet's exercises from many random corners.
 import parallel
 import random { Rng }
-import ./board { Board }
 import ./corner
 import ./exercise { Exercise }
 import ./points { Points, column_of, point_at, row_of, same_points_are_equal }
@@ -73,16 +72,25 @@ spec fn is_in_play(problem: Problem, point: Int) -> Bool {
   problem.fight.room.has(point) and not problem.board.black.has(point)
 }
 
+// The white stones are the same, and neither has a black stone where the other has room to play.
+fn is_alike(a: Problem, b: Problem, is_mirrored: Bool) -> Bool {
+  claim result == looks_alike(a, b, is_mirrored)
+
+  white = if is_mirrored { mirrored(b.board.white) } else { b.board.white }
+  proof same_points_are_equal(a.board.white, white)
+  if a.board.white != white { return false }
+
+  black = if is_mirrored { mirrored(b.board.black) } else { b.board.black }
+  room = if is_mirrored { mirrored(b.fight.room) } else { b.fight.room }
+  not a.fight.room.minus(a.board.black).overlaps(black)
+    and not room.minus(black).overlaps(a.board.black)
+}
+
 fn is_same_position(a: Exercise, b: Exercise) -> Bool {
   claim result == is_repeat(a, b)
 
-  (ours, theirs) = (a.problem.board, b.problem.board)
-  if ours == theirs { return true }
-
-  reflected = Board { black: mirrored(theirs.black), white: mirrored(theirs.white) }
-  proof same_points_are_equal(ours.black, reflected.black)
-  proof same_points_are_equal(ours.white, reflected.white)
-  ours == reflected
+  is_alike(a.problem, b.problem, is_mirrored: false)
+    or is_alike(a.problem, b.problem, is_mirrored: true)
 }
 
 // Whether two solutions are played on the same points, so that one would give the other away.
