@@ -80,6 +80,18 @@ test "positions differ if only their white stones do" {
   expect not is_same_position(bent, shifted)
 }
 
+test "an empty pocket in the wall doesn't make a position new" {
+  pocket = samples.exercise(".OX.X .OXXX .OX OOX XXX", 4)
+  solid = samples.exercise(each(".OX .OX .OX OOX XXX", ".OXXX .OXXX .OX OOX XXX"), 4)
+  expect is_same_position(pocket, solid) and is_same_position(solid, pocket)
+}
+
+test "positions differ if only a black stone among White's does" {
+  empty = samples.exercise(".X.OX OO.OX ..OXX OOOX XXXX", 2, target: 3)
+  filled = samples.exercise(".X.OX OO.OX X.OXX OOOX XXXX", 2, target: 3)
+  expect not is_same_position(empty, filled) and not is_same_position(filled, empty)
+}
+
 expect full_effort.corners_per_batch * full_effort.max_batches == 2_000_000
 
 test "a position that's on the sheet isn't chosen again, even if there's nothing else" {

@@ -116,10 +116,10 @@ fn check_try(game: Game, problem: Picture, key: Int?, diagram: Picture) -> Int? 
   steps[0].move
 }
 
-// The white stones and the empty points inside the wall, with every other point filled in black.
+// What the wall shuts in with White's stones, with every other point filled in black.
 fn without_outside(start: Grid) -> Grid {
   var inside = start
-  for at in start.room().complement().list() { inside.cells[at] = 'X' }
+  for at in start.room().joined_to(start.points('O')).complement().list() { inside.cells[at] = 'X' }
   inside
 }
 
