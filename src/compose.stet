@@ -51,7 +51,7 @@ fn mirrored(set: Points) -> Points {
 }
 
 // Whether two exercises set the same problem, even mirrored. To be new, one has to differ from the
-// other at a point that's in play. The shape of the wall makes no difference to a pupil.
+// other where White is shut in. The shape of the wall makes no difference to a pupil.
 spec fn is_repeat(a: Exercise, b: Exercise) -> Bool {
   opaque
   looks_alike(a.problem, b.problem, false) or looks_alike(a.problem, b.problem, true)
@@ -60,16 +60,11 @@ spec fn is_repeat(a: Exercise, b: Exercise) -> Bool {
 spec fn looks_alike(a: Problem, b: Problem, is_mirrored: Bool) -> Bool {
   every point in 0..64 {
     other = if is_mirrored { 8 * (point % 8) + point / 8 } else { point }
-    if is_in_play(a, point) or is_in_play(b, other) {
+    if a.arena().has(point) or b.arena().has(other) {
       a.board.black.has(point) == b.board.black.has(other)
         and a.board.white.has(point) == b.board.white.has(other)
     }
   }
-}
-
-// A white stone or an empty point, inside the wall.
-spec fn is_in_play(problem: Problem, point: Int) -> Bool {
-  problem.fight.room.has(point) and not problem.board.black.has(point)
 }
 
 // The white stones are the same, and neither has a black stone where the other has room to play.

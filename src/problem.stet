@@ -91,6 +91,13 @@ pub fn Problem.marked(self) -> Points {
   @fight.group(@board)
 }
 
+// The points that the wall shuts in with White's stones. That leaves out the black stones in the
+// room that are joined to the wall, and any empty pockets among them.
+pub fn Problem.arena(self) -> Points {
+  whole_wall = @board.black.joined_to(@fight.room.complement())
+  whole_wall.complement().joined_to(@board.white)
+}
+
 // The search only watches the target, but a move takes all of the marked stones or none of them.
 pub proof fn marked_stones_fall_together(problem: Problem, board: Board, color: Color, move: Move) {
   require problem.marked().is_within(board.white)
