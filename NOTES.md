@@ -23,4 +23,4 @@
 - A solution goes on in a new diagram whenever a stone is played on a point that was just cleared. Captured stones are drawn dashed.
 - Wrong tries that leave the marked stones the fewest liberties come first.
 - A sacrifice is a stone that Black plays in the solution and White then takes. A problem of two or more moves lacks one only if two million random corners held no new problem with one.
-- No position appears twice on a sheet, even mirrored. Two are the same if they have the same white stones and the same empty points inside the wall, whatever its shape and whichever stones are marked. If no new one can be found, the program fails and writes nothing.
+- No position appears twice on a sheet, even mirrored. Two are the same if they differ only in which stones are marked, or in the shape of the wall, which includes any black stones joined to it and any empty pockets in it. If no new one can be found, the program fails and writes nothing.

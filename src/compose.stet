@@ -67,7 +67,7 @@ spec fn looks_alike(a: Problem, b: Problem, is_mirrored: Bool) -> Bool {
   }
 }
 
-// The white stones are the same, and neither has a black stone where the other has room to play.
+// Whether the stones are the same all over both arenas, with `b` as it is or mirrored.
 fn is_alike(a: Problem, b: Problem, is_mirrored: Bool) -> Bool {
   claim result == looks_alike(a, b, is_mirrored)
 
@@ -76,9 +76,9 @@ fn is_alike(a: Problem, b: Problem, is_mirrored: Bool) -> Bool {
   if a.board.white != white { return false }
 
   black = if is_mirrored { mirrored(b.board.black) } else { b.board.black }
-  room = if is_mirrored { mirrored(b.fight.room) } else { b.fight.room }
-  not a.fight.room.minus(a.board.black).overlaps(black)
-    and not room.minus(black).overlaps(a.board.black)
+  arena = a.arena().plus(if is_mirrored { mirrored(b.arena()) } else { b.arena() })
+  proof same_points_are_equal(a.board.black.among(arena), black.among(arena))
+  a.board.black.among(arena) == black.among(arena)
 }
 
 fn is_same_position(a: Exercise, b: Exercise) -> Bool {

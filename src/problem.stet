@@ -1,7 +1,7 @@
 // What makes a position a problem.
 import ./board { Board, Color, Move, group_falls_together }
 import ./outside { Games, outside_changes_nothing, widens }
-import ./points { Point, Points, one_point_joins_one_group }
+import ./points { Point, Points, nothing_else_is_joined, one_point_joins_one_group }
 import ./search { Fight, KoRule, follows, ordinary_ko }
 import ./wall
 
@@ -94,7 +94,11 @@ pub fn Problem.marked(self) -> Points {
 // The points that the wall shuts in with White's stones. That leaves out the black stones in the
 // room that are joined to the wall, and any empty pockets among them.
 pub fn Problem.arena(self) -> Points {
+  claim @board.white.is_within(result) and result.is_within(@fight.room)
+
   whole_wall = @board.black.joined_to(@fight.room.complement())
+  proof wall.wall_has_a_liberty(@wall(), @fight.room, @board, wall.min_liberties)
+  proof nothing_else_is_joined(whole_wall.complement(), @board.white, @fight.room)
   whole_wall.complement().joined_to(@board.white)
 }
 
