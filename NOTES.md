@@ -4,6 +4,9 @@
 - **Whose moves does "the stated number of moves" count?** Only Black's, and the sheet says so. A pass counts as a move.
 - **Which alternatives are "tempting"?** There's no telling what tempts a beginner, so every other legal first stone inside the wall is refuted. A first pass is searched too, but gets no diagram.
 - **When does a result "depend on" retaking a single stone (a ko)?** Whenever the side that succeeds has to take a ko at all. Black has to capture without taking one, and White has to refute each try without taking one, while the opponent takes and retakes freely.
+- **Is variety worth more than a sacrifice?** A sacrifice wins today. On default sheets, nine in ten two-move problems are solved in one of two ways, so about one sheet in five starts with two problems that have the same solution, and `--moves 2` gives mostly that one trick among different bystanders. The alternative is a new idea without a sacrifice.
+- **Should the foot of a sheet give `--count` and `--moves` too?** It gives only the seed. A teacher who makes the answers later, and forgets those options, gets the answers to other problems under the same seed, with no warning.
+- **Does a seed have to give the same problems in later versions?** It's taken to, unless its sheet was wrong, since it's printed on handouts. That keeps long sheets of short problems slow: once the new ideas are used up, each problem still searches two million corners for one.
 
 ## Rules that must always hold
 1. The answer on the sheet captures the marked stones within the stated number of moves, whatever White does.

@@ -10,7 +10,7 @@ Makes an SVG sheet of beginners' go problems. In each, Black captures some marke
     tmp/main --seed 7 --only problems -o pupils.svg      # a handout,
     tmp/main --seed 7 --only answers -o teacher.svg      # and its answers
 
-`--moves` counts Black's moves, from 1 to 5. The seed is printed at the foot of the sheet, and with the same `--count` and `--moves` it gives the same problems again. On four cores, six problems take about a second, and ninety take about twenty.
+`--moves` counts Black's moves, from 1 to 5. The seed is printed at the foot of the sheet, and with the same `--count` and `--moves` it gives the same problems again. On four cores, six problems take about a second, and ninety take about twenty. Short problems are the slowest to find in bulk: each takes about a third of a second with `--moves 1`, and half a second with `--moves 2`.
 
 The exit code is 1 if it runs out of new problems, 2 for a wrong option, and 3 if the sheet can't be written.
 
@@ -39,6 +39,7 @@ The rules of go:
 
 - They're about the positions and lines that the sheet is drawn from. The drawing is only tested.
 - The board is the 8 points by 8 nearest the corner, so "outside the wall" means the rest of those.
+- When two problems are compared, finding the black stones and empty pockets that belong to the wall is only tested.
 - They say that a problem that's kept is right. That any are found, and that good ones aren't left out, is only tested.
 
 No rule rests on a check that stops the program at run time.
