@@ -10,9 +10,21 @@ Makes an SVG sheet of beginners' go problems. In each, Black captures some marke
     tmp/main --seed 7 --only problems -o pupils.svg      # a handout,
     tmp/main --seed 7 --only answers -o teacher.svg      # and its answers
 
-`--moves` counts Black's moves, from 1 to 5. The seed is printed at the foot of the sheet, and with the same `--count` and `--moves` it gives the same problems again. On four cores, six problems take about a second, and ninety take about twenty. Short problems are the slowest to find in bulk: each takes about a third of a second with `--moves 1`, and half a second with `--moves 2`.
+`--moves` counts Black's moves, from 1 to 5. On four cores, six problems take about a second, and ninety take about twenty. Short problems are the slowest to find in bulk: each takes about a third of a second with `--moves 1`, and half a second with `--moves 2`.
 
 The exit code is 1 if it runs out of new problems, 2 for a wrong option, and 3 if the sheet can't be written.
+
+## Making the answers from a handout
+
+The foot of every sheet gives the options that chose its problems:
+
+    Capture the Cornered Stones, made with --seed 7 --count 9
+
+Type them as they stand, and add `--only answers`:
+
+    tmp/main --seed 7 --count 9 --only answers -o teacher.svg
+
+A handout and its answers have the same foot. An older handout gives only its seed, so add `--count` with the number of problems on it, and `--moves` if they're all of one length.
 
 ## What's proved
 
@@ -54,8 +66,8 @@ src/teacher.tests reads whole sheets back from the SVG, and solves them again wi
 - That each problem has at least two wrong tries, each shown once, in one diagram and in the right order.
 - That White answers a wrong try by the quickest way, and passes in a solution only when no stone would do.
 
-Other tests cover the size of the room, the preference for sacrifices, the fold line and the options.
+Other tests cover the size of the room, the preference for sacrifices, the fold line and the options, and that the foot of a handout makes it again, with its answers.
 
 ## The code
 
-In src/, `points` and `board` have the rules of go, and `search` and `life` read ahead for Black and for White. `wall` says when a wall is secure, and `outside` proves that play beyond one changes nothing. `problem`, `line` and `exercise` turn a position into a problem with answers. `corner` makes random positions, and `compose` chooses among them. `picture`, `captions` and `sheet` draw the result. src/proofs/ has the longer lemmas of `board` and `life`.
+In src/, `points` and `board` have the rules of go, and `search` and `life` read ahead for Black and for White. `wall` says when a wall is secure, and `outside` proves that play beyond one changes nothing. `problem`, `line` and `exercise` turn a position into a problem with answers. `corner` makes random positions, and `compose` chooses among them, as the options in a `recipe` ask. `picture`, `captions` and `sheet` draw the result. src/proofs/ has the longer lemmas of `board` and `life`.

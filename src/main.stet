@@ -3,9 +3,8 @@ import cli
 import io
 import ./compose { Effort }
 import ./problem { MoveCount }
+import ./recipe { ProblemCount, Recipe }
 import ./sheet
-
-type ProblemCount = Int where it >= 1
 
 // Makes an SVG sheet of beginners' go problems, with their answers.
 data Options {
@@ -18,8 +17,10 @@ data Options {
 
 Options is cli.Cli { count as "-n --count", only as "--only", out as "-o --out" }
 
-// Unless a length is asked for, each third of the sheet is a move longer than the last.
-fn Options.limit_of(self, index: Int) -> MoveCount { @moves else (2 + 3 * index / @count) }
+// Draws a seed if none was given.
+fn Options.recipe(self) -> Recipe {
+  Recipe { seed: @seed else Random.below(1_000_000), count: @count, moves: @moves }
+}
 
 fn main() -> u8 { make_sheet(compose.full_effort) }
 
@@ -30,18 +31,16 @@ fn make_sheet(effort: Effort) -> u8 {
   claim never uses files except [io.save_or_print]
   claim never uses Stdout except [io.save_or_print, cli.read, cli.report]
 
+  // The foot has the recipe that the problems on the sheet were made from.
+  claim before sheet.draw(drawn, foot, _) { Recipe.exercises(foot, _) returned drawn }
+
   options = cli.read<Options>("cornered") catch e { return cli.report(e) }
-  seed = options.seed else Random.below(1_000_000)
-  exercises = compose.compose(
-    seed,
-    options.count,
-    effort,
-    index => options.limit_of(index),
-  ) catch e {
+  recipe = options.recipe()
+  exercises = recipe.exercises(effort) catch e {
     return io.report(1, "cornered: ran out of new problems after {e.made}, so ask for fewer")
   }
 
-  svg = sheet.draw(exercises, seed, options.only)
+  svg = sheet.draw(exercises, recipe, options.only)
   io.save_or_print(options.out?.path(), add => add(svg)) catch e {
     return io.report(3, "cornered: couldn't write the sheet: {e}")
   }

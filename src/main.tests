@@ -10,6 +10,7 @@ test "the usual sheet rises from two moves to four, and every picture is legal" 
   with_tool(() => {
     run = run_command("--seed 1")
     expect run.exit_code == 0 and run.stderr == ""
+    expect reader.foot(run.stdout) == "--seed 1 --count 6"
     for index, limit in [2, 2, 3, 3, 4, 4] {
       expect run.stdout.count("{index + 1}. Capture in {limit} moves") == 2
     }
@@ -32,12 +33,63 @@ test "a seed gives the same sheet, whether it's printed or saved" with scenarios
   })
 }
 
-test "the seed at the foot of a sheet makes it again" with scenarios {
+test "the foot gives the options that choose the problems, however they were typed" with scenarios {
+  set_time_limit(120s)
+  (typed, foot) = each(
+    ("--seed 7 --only problems", "--seed 7 --count 6"),
+    ("--only problems -n 3 --seed 007", "--seed 7 --count 3"),
+    ("--moves 3 -n 2 --seed=-5 --only problems", "--seed -5 --count 2 --moves 3"),
+    ("--seed -5 --count 2 --moves 3 --only answers", "--seed -5 --count 2 --moves 3"),
+    (
+      "--moves 2 --count 1 --seed 9223372036854775807",
+      "--seed 9223372036854775807 --count 1 --moves 2",
+    ),
+  )
+
   with_tool(() => {
-    first = run_command("-n 1 --moves 1 --only problems").stdout
-    footer = first.cut_text(", seed ").1 else panic("the sheet has no seed")
-    expect run_command("-n 1 --moves 1 --only problems --seed {footer.cut('<').0}").stdout == first
-    expect reader.pictures(first).size == 1
+    run = run_command(typed)
+    expect run.exit_code == 0 and reader.foot(run.stdout) == foot
+  })
+}
+
+test "the foot of a handout makes it again, and makes its answers" with scenarios {
+  set_time_limit(120s)
+  (typed, count) = each(
+    ("-n 1 --moves 1", 1),
+    ("-n 2 --moves 3", 2),
+    ("--moves=03 -n 1 --seed=-9223372036854775808", 1),
+  )
+
+  with_tool(() => {
+    expect run_command("{typed} --only problems -o handout.svg") == CommandResult {}
+    handout = read_file("handout.svg") else panic("the handout was saved")
+    foot = reader.foot(handout)
+    expect run_command("{foot} --only problems").stdout == handout
+
+    answers = run_command("{foot} --only answers").stdout
+    whole = run_command(foot).stdout
+    expect reader.foot(answers) == foot and reader.foot(whole) == foot
+    expect reader.pictures(handout) + reader.pictures(answers) == reader.pictures(whole)
+    expect reader.pictures(handout).size == count and teacher.check(whole).limits.size == count
+  })
+}
+
+// This settles for the best of a short search, so that many sheets can be tried.
+fn brief_main() -> u8 {
+  make_sheet(Effort { corners_per_batch: 2000, max_batches: 5 })
+}
+
+type FewProblems = Int where 1 <= it <= 3
+
+test "any sheet is made again by its foot" (seed: Int?, count: FewProblems, moves: MoveCount?)
+    with scenarios {
+  set_time_limit(120s)
+  var typed = "-n {count}"
+  if moves is some(given) { typed.add(" --moves={given}") }
+  if seed is some(given) { typed.add(" --seed={given}") }
+  scenarios.run(brief_main, autostart: false, () => {
+    first = run_command(typed)
+    expect first.exit_code == 0 and run_command(reader.foot(first.stdout)) == first
   })
 }
 

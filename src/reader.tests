@@ -109,6 +109,13 @@ pub fn sections(svg: Str) -> List<Section> {
   })
 }
 
+// The options in the last words on the sheet.
+pub fn foot(svg: Str) -> Str {
+  last_words = svg.split_text("<text").list().last()?.cut('>').1 else panic("the sheet has words")
+  last_words.cut('<').0.strip_prefix("Capture the Cornered Stones, made with ")
+    else panic("the sheet has a foot")
+}
+
 // The position before the numbered stones were played.
 pub fn Picture.start(self) -> Grid {
   var start = @drawn

@@ -5,7 +5,7 @@ import ./samples
 import ./teacher
 
 fn sample_sheet(only: Part?) -> Text {
-  draw([samples.exercise(samples.three_in_a_row, 4)], 7, only)
+  draw([samples.exercise(samples.three_in_a_row, 4)], Recipe { seed: 7, count: 1 }, only)
 }
 
 test "a sheet has the problem, its solution and each wrong try" {
@@ -19,7 +19,7 @@ test "a sheet has the problem, its solution and each wrong try" {
 }
 
 test "every picture has triangles on the stones to capture, and on no others" {
-  pictures = reader.pictures(draw([samples.snapback()], 7, none))
+  pictures = reader.pictures(draw([samples.snapback()], Recipe { seed: 7, count: 1 }, none))
   expect pictures[0].solid.points('O').count() == 11
   for found in pictures { expect found.marked == [24, 25] }
 }
@@ -36,7 +36,8 @@ const brief = Effort { corners_per_batch: 2000, max_batches: 5 }
 test "a teacher finds nothing wrong with a long sheet of any length of problem" {
   set_time_limit(120s)
   limit = each(1..=5)
-  findings = teacher.check(draw(compose.compose(1, 12, brief, _ => limit), 1, none))
+  recipe = Recipe { seed: 1, count: 12, moves: limit }
+  findings = teacher.check(draw(recipe.exercises(brief), recipe, none))
   expect findings.limits == List.filled(12, limit)
 
   // The longest problems are the likeliest to have passes, and answers of several white moves.
@@ -49,15 +50,16 @@ test "a problem doesn't come twice with another wall around it" {
   set_time_limit(120s)
 
   // Each of these seeds finds a problem inside two different walls, and with 2 it's mirrored too.
-  seed = each(2, 5)
-  expect teacher.check(draw(compose.compose(seed, 24, brief, _ => 3), seed, none)).limits.size == 24
+  recipe = Recipe { seed: each(2, 5), count: 24, moves: 3 }
+  expect teacher.check(draw(recipe.exercises(brief), recipe, none)).limits.size == 24
 }
 
 test "a teacher finds nothing wrong with a sheet from any seed" (seed: Int) {
   set_time_limit(120s)
   limit = seed.floor_mod(5) + 1
-  exercises = compose.compose(seed, 1, Effort { ..brief, max_batches: 20 }, _ => limit)
-  expect teacher.check(draw(exercises, seed, none)).limits == [limit]
+  recipe = Recipe { seed, count: 1, moves: limit }
+  exercises = recipe.exercises(Effort { ..brief, max_batches: 20 })
+  expect teacher.check(draw(exercises, recipe, none)).limits == [limit]
 }
 
 test "the pupils' part gives nothing away" {
@@ -74,6 +76,11 @@ test "a fold line parts the problems from the answers, only when there are both"
 
   part = page.read(sample_sheet(each(Part.all)))
   expect part.is_tidy() and not part.boxes.any(box => box.kind is :fold)
+}
+
+test "the longest foot fits on the page" {
+  recipe = Recipe { seed: Int.min_value(), count: Int.max_value(), moves: 5 }
+  expect page.read(draw([samples.snapback()], recipe, none)).is_tidy()
 }
 
 test "the answers can be drawn by themselves" {

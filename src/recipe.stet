@@ -1,0 +1,24 @@
+// The options that choose a sheet's problems.
+import ./compose { Effort }
+import ./exercise { Exercise }
+import ./problem { MoveCount }
+
+pub type ProblemCount = Int where it >= 1
+
+// This is printed at the foot of a sheet, so that a teacher can make the other part later.
+pub data Recipe { seed: Int, count: ProblemCount, moves: MoveCount? = none }
+
+// The options as a teacher would type them.
+pub fn Recipe.options(self) -> Text {
+  var options = "--seed {@seed} --count {@count}"
+  if @moves is some(moves) { options.add(" --moves {moves}") }
+  options
+}
+
+// Unless a length is asked for, each third of the sheet is a move longer than the last.
+fn Recipe.limit_of(self, index: Int) -> MoveCount { @moves else (2 + 3 * index / @count) }
+
+// This uses no port, so nothing that's missing from the foot can sway the choice.
+pub fn Recipe.exercises(self, effort: Effort) -> List<Exercise> uses nothing {
+  compose.compose(@seed, @count, effort, index => @limit_of(index))
+}
