@@ -11,7 +11,8 @@ pub data RanOut { made: Int }
 // How many random corners to try for each exercise, before settling for the best or giving up.
 pub data Effort { corners_per_batch: Size, max_batches: Size }
 
-// Only about one corner in 200,000 is a two-move sacrifice, and this allows for that.
+// Only about one corner in 200,000 is a two-move sacrifice, and this allows for that. Both
+// numbers decide which problems a seed gives, so they can't be tuned (see test/same_problems.txt).
 pub const full_effort = Effort { corners_per_batch: 50_000, max_batches: 40 }
 
 fn candidate(seed: u64, index: Int, limit: MoveCount) -> Exercise? {
