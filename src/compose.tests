@@ -1,3 +1,4 @@
+import crc
 import ./line { Line }
 import ./model { Grid }
 import ./samples
@@ -112,4 +113,68 @@ test "a sacrifice outranks everything else" {
   sacrifice = samples.exercise(samples.three_in_a_row, 4)
   plain = samples.exercise("..OX O.OX XOOX XXXX", 2)
   expect rank(sacrifice, chosen: [sacrifice]) > rank(plain, chosen: [sacrifice])
+}
+
+// The same options have to give the same problems in later versions. test/same_problems.txt has
+// whole sheets, but a sheet keeps few of the corners that it tries, so it can miss an edit that
+// only changes other seeds' sheets. The tests below fix each part of the choice. If one fails,
+// printed handouts would get the wrong answers, so mend the code unless those sheets were wrong.
+
+expect full_effort == Effort { corners_per_batch: 50_000, max_batches: 40 }
+
+// Covers the stones, the marks and every move of the answers, all in order.
+fn checksum(exercises: [Exercise]) -> u32 {
+  var text = ""
+  for exercise in exercises {
+    problem = exercise.problem
+    for stones in [problem.board.black, problem.board.white, problem.marked()] {
+      text.add("{stones.list()}")
+    }
+
+    for line in [exercise.solution] + exercise.refutations {
+      text.add("{line.turns.map(turn => turn.placed().list())}")
+    }
+  }
+
+  crc.crc32(0, text)
+}
+
+test "the same corners give the same exercises as ever, and they rank the same" {
+  set_time_limit(120s)
+  (limit, count, expected) = each(
+    (1, 118, 1033118187),
+    (2, 406, 3290544050),
+    (3, 655, 746885586),
+    (4, 2826, 2971699914),
+    (5, 740, 3322891321),
+  )
+
+  var pool = List<Exercise>()
+  for index in 0..200_000 {
+    if candidate(1, index, limit) is some(found) { pool.push(found) }
+  }
+
+  chosen = copy pool[..3]
+  pool.sort_by(exercise => rank(exercise, chosen))
+  expect pool.size == count
+  expect checksum(pool) == expected
+}
+
+test "a long sheet is chosen as ever, even when it has to repeat an idea" {
+  set_time_limit(120s)
+
+  // A batch of this size holds only an exercise or two, so each step of the search has an effect.
+  (limit, corners_per_batch, expected) = each(
+    (1, 2500, 135780410),
+    (2, 800, 4239234846),
+    (3, 500, 95379288),
+    (4, 100, 3658881338),
+    (5, 500, 3239439780),
+  )
+
+  exercises = compose(1, 40, Effort { corners_per_batch, max_batches: 6 }, _ => limit)
+  expect checksum(exercises) == expected
+
+  // Five-move solutions are too varied to come twice, even among 150.
+  expect exercises.any(a => exercises.count(b => is_same_idea(a, b)) > 1) == (limit < 5)
 }
