@@ -24,7 +24,7 @@ Type them as they stand, and add `--only answers`:
 
     tmp/main --seed 7 --count 9 --only answers -o teacher.svg
 
-A handout and its answers have the same foot. An older handout gives only its seed, so add `--count` with the number of problems on it, and `--moves` if they're all of one length.
+A handout and its answers have the same foot. The same options give the same problems and answers in later versions too, unless the sheet was wrong. An older handout gives only its seed, so add `--count` with the number of problems on it, and `--moves` if they're all of one length.
 
 ## What's proved
 
@@ -35,6 +35,7 @@ The problems:
 - The wall can't be captured until more stones have been played outside it than the problem has black moves. So White can't do it in time, unless Black helps by filling the wall's own liberties.
 - The stones to capture are one whole white group, and a move takes all of them or none.
 - No position is on a sheet twice, even mirrored or inside a wall of another shape. If the problems run out, the exit code is 1, and no sheet is printed or saved.
+- Nothing chooses a sheet's problems but the seed, count and length that are handed to its foot. Writing those out as options is only tested.
 
 The answers:
 
@@ -65,6 +66,11 @@ src/teacher.tests reads whole sheets back from the SVG, and solves them again wi
 - That the problems, as they are drawn, all differ inside their walls.
 - That each problem has at least two wrong tries, each shown once, in one diagram and in the right order.
 - That White answers a wrong try by the quickest way, and passes in a solution only when no stone would do.
+
+That the same options keep giving the same problems and answers is tested on samples of every length. Neither check looks at the drawing:
+
+- test/same_problems.stet makes thirteen sheets again, and compares their positions and moves with test/same_problems.txt.
+- src/compose.tests has checksums of the exercises that 200,000 corners give at each length, in order of rank, and of long sheets from a short search. It also fixes the size and number of the batches.
 
 Other tests cover the size of the room, the preference for sacrifices, the fold line and the options, and that the foot of a handout makes it again, with its answers.
 

@@ -22,7 +22,12 @@ fn Options.recipe(self) -> Recipe {
   Recipe { seed: @seed else Random.below(1_000_000), count: @count, moves: @moves }
 }
 
-fn main() -> u8 { make_sheet(compose.full_effort) }
+fn main() -> u8 {
+  // The foot doesn't give the effort, so it has to be the same for every sheet.
+  claim before Recipe.exercises(_, effort) { effort == compose.full_effort }
+
+  make_sheet(compose.full_effort)
+}
 
 fn make_sheet(effort: Effort) -> u8 {
   // If the problems run out, that's reported, and no sheet is printed or saved.

@@ -93,6 +93,14 @@ test "any sheet is made again by its foot" (seed: Int?, count: FewProblems, move
   })
 }
 
+test "the command draws what its recipe gives at full effort" with scenarios {
+  recipe = Recipe { seed: -5, count: 2, moves: 3 }
+  expected = sheet.draw(recipe.exercises(compose.full_effort), recipe, none)
+  with_tool(() => {
+    expect run_command("--seed -5 --count 2 --moves 3").stdout == expected
+  })
+}
+
 test "a wrong option is refused" with scenarios {
   arguments = each("-n 0", "--moves 0", "--moves 6", "--only both", "--seed x", "extra")
   with_tool(() => {

@@ -78,6 +78,15 @@ test "a fold line parts the problems from the answers, only when there are both"
   expect part.is_tidy() and not part.boxes.any(box => box.kind is :fold)
 }
 
+// What's recorded of old sheets is their exercises, so the drawing mustn't reorder or mirror those.
+test "each part shows the exercises as they were given, and in that order" {
+  recipe = Recipe { seed: 1, count: 6 }
+  exercises = recipe.exercises(brief).reversed()
+  sections = reader.sections(draw(exercises, recipe, each(Part.all)))
+  expect sections.map(section => section.pictures[0].start().board())
+    == exercises.map(exercise => exercise.problem.board)
+}
+
 test "the longest foot fits on the page" {
   recipe = Recipe { seed: Int.min_value(), count: Int.max_value(), moves: 5 }
   expect page.read(draw([samples.snapback()], recipe, none)).is_tidy()
