@@ -76,7 +76,7 @@ test "the foot of a handout makes it again, and makes its answers" with scenario
 
 // This settles for the best of a short search, so that many sheets can be tried.
 fn brief_main() -> u8 {
-  make_sheet(Effort { corners_per_batch: 2000, max_batches: 5 })
+  make_sheet(Effort { corners_per_batch: 2000, max_batches: 20 })
 }
 
 type FewProblems = Int where 1 <= it <= 3
