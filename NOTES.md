@@ -10,22 +10,30 @@ None.
 4. No answer depends on who may retake a ko.
 5. Whichever wrong stone a pupil tries inside the wall, the sheet shows an answer that really saves White.
 6. White can't capture the wall in the moves that a problem lasts.
-7. The options at the foot of any sheet, typed as they stand, make the same problems in the same order, with the answers that belong to them.
+7. The options at the foot of any sheet, typed as they stand, make the same problems in the same order, with the answers that belong to them. If a file's problems have changed since, they make nothing.
 8. The same options give the same problems and answers in later versions, unless the sheet was wrong. That's worth more than speed on long sheets.
+9. Every rule about a sheet's answers and diagrams holds for a teacher's positions too. One that would break any is never drawn.
+10. A fault that's reported is true of that position.
+11. Any sheet, saved by `--text` and made again by `--from`, is the same but for its foot.
+12. The six digits of `--check` depend only on the problems and their order, and stay the same in later versions.
 
 ## Other rules
-- The foot gives `--seed` and `--count`, even if they weren't typed, and then `--moves` only if it was. It uses those long names, single spaces and plain numbers. It never gives `--only` or `--out`, so a handout, its answers and the whole sheet have the same foot.
+- The foot of a seeded sheet gives `--seed` and `--count`, even if they weren't typed, and then `--moves` only if it was. It uses those long names, single spaces and plain numbers. It never gives `--only` or `--out`, so a handout, its answers and the whole sheet have the same foot.
+- The foot of a sheet from a file gives `--from`, with the name as it was typed, and then `--check`.
+- In a file, a comment doesn't part two positions, and may hold any bytes. Elsewhere a tab, a small letter or a byte-order mark is a wrong character. Dots beyond column f or row 5 do no harm.
+- Any stone or mark counts toward the six digits, even one in the wall. The file's name doesn't.
 - Only Black's moves count toward the stated number, and the sheet says so. A pass counts as a move.
 - Every other legal first stone inside the wall is a tempting try, and is refuted. A first pass or a stone outside the wall needs no diagram.
 - The side that succeeds never takes a ko. Black has to capture without taking one, and White has to refute each try without taking one, while the opponent takes and retakes freely.
-- Black always moves first, in the top left corner. The room inside the wall is at most 5 points by 4, and has three to six empty points.
+- Black always moves first, in the top left corner. The room inside the wall is at most 5 points by 4, and has three to six empty points. A teacher's may have one to eight, counting any pockets in the wall.
 - The wall is one black group with at least six liberties outside, and every white stone is inside it.
-- The marked stones are one group of at least two. Suicide is illegal.
-- A problem has at least two wrong tries. Each has to let White force two eyes within three white moves, in one diagram. A position with a try that's merely slow, or that ends in a standoff (seki), is left out.
+- The marked stones are one group, of at least two on a seeded sheet. Suicide is illegal.
+- Each wrong try has to let White force two eyes within three white moves. A seeded problem has at least two, each in one diagram. A position with a try that's merely slow, or that ends in a standoff (seki), is left out.
 - A solution shows White's longest resistance. White passes only when no stone, short of taking a ko, would hold out as long.
 - A position is left out if one of its answers can't be shown without taking a ko.
-- A solution goes on in a new diagram whenever a stone is played on a point that was just cleared. Captured stones are drawn dashed.
+- An answer goes on in a new diagram whenever a stone is played on a point that was just cleared. Captured stones are drawn dashed.
+- Where a seeded position would be left out, a teacher's has a fault, and no sheet is made from its file.
 - Wrong tries that leave the marked stones the fewest liberties come first.
-- A sacrifice is a stone that Black plays in the solution and White then takes. A problem of two or more moves lacks one only if two million random corners held no new problem with one.
+- A sacrifice is a stone that Black plays in the solution and White then takes. A seeded problem of two or more moves lacks one only if two million random corners held no new problem with one.
 - A sacrifice counts for more than variety, so two problems on a sheet may have the same solution.
 - No position appears twice on a sheet, even mirrored. Two are the same if they differ only in which stones are marked, or in the shape of the wall, which includes any black stones joined to it and any empty pockets in it. If no new one can be found, the program fails and writes nothing.
