@@ -1,7 +1,9 @@
-// The words under the diagrams.
+// The words above a problem, and under the diagrams.
 import ./life
 import ./line { Diagram, Line, Turn }
 import ./problem { Problem }
+
+pub fn task(problem: Problem) -> Text { "Capture in {problem.limit.with_noun("move", "moves")}" }
 
 const number_words: List<Text> = ["no", "one", "two", "three", "four", "five", "six", "seven"]
 

@@ -2,6 +2,7 @@
 import cli
 import io
 import ./compose { Effort }
+import ./position
 import ./problem { MoveCount }
 import ./recipe { ProblemCount, Recipe }
 import ./sheet
@@ -13,7 +14,8 @@ data Options {
   seed: Int?,               // the same seed gives the same problems, or else they're new
   only: sheet.Part?,        // draw just this part of the sheet
   out: cli.File?,           // save the sheet here, or else print it
-}
+  text: Bool,               // give the problems as text, in place of SVG
+} where not (text and only is not none), "--text can't be used with --only"
 
 Options is cli.Cli { count as "-n --count", only as "--only", out as "-o --out" }
 
@@ -45,8 +47,13 @@ fn make_sheet(effort: Effort) -> u8 {
     return io.report(1, "cornered: ran out of new problems after {e.made}, so ask for fewer")
   }
 
-  svg = sheet.draw(exercises, recipe, options.only)
-  io.save_or_print(options.out?.path(), add => add(svg)) catch e {
+  output = if options.text {
+    position.write(exercises)
+  } else {
+    sheet.draw(exercises, recipe, options.only)
+  }
+
+  io.save_or_print(options.out?.path(), add => add(output)) catch e {
     return io.report(3, "cornered: couldn't write the sheet: {e}")
   }
 

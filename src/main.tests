@@ -101,8 +101,27 @@ test "the command draws what its recipe gives at full effort" with scenarios {
   })
 }
 
+test "a sheet's problems can be given as text" with scenarios {
+  set_time_limit(120s)
+  with_tool(() => {
+    expect run_command("--seed 7 --count 3 --text") == CommandResult {
+      stdout: "# 1. Capture in 2 moves\n.O.OOX\nXOOOOX\n..OOXX\nTTXXX.\nXXX...\n\n"
+        + "# 2. Capture in 3 moves\nOO.OX\nO..OX\n.TTXX\nXTXX.\nXXXX.\n\n"
+        + "# 3. Capture in 4 moves\n.TTX\n..TX\n.TTX\nXXXX\n\n",
+    }
+  })
+}
+
 test "a wrong option is refused" with scenarios {
-  arguments = each("-n 0", "--moves 0", "--moves 6", "--only both", "--seed x", "extra")
+  arguments = each(
+    "-n 0",
+    "--moves 0",
+    "--moves 6",
+    "--only both",
+    "--seed x",
+    "extra",
+    "--text --only problems",
+  )
   with_tool(() => {
     run = run_command(arguments)
     expect run.exit_code == 2 and run.stdout == "" and run.stderr.starts_with("cornered: ")

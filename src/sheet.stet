@@ -87,7 +87,7 @@ fn flow(blocks: [Block], gap: Int) -> Block {
 }
 
 fn heading(index: Int, problem: Problem) -> Block {
-  text(:heading, "{index + 1}. Capture in {problem.limit.with_noun("move", "moves")}", 34)
+  text(:heading, "{index + 1}. {captions.task(problem)}", 34)
 }
 
 fn problems_part(exercises: [Exercise]) -> Block {
