@@ -1,11 +1,20 @@
 // Positions as text, which a teacher can keep and edit.
 import ./board { Board }
 import ./captions
+import ./corner { max_room_height, max_room_width }
 import ./exercise { Exercise }
 import ./points { Point, Points, column_of, point_at, row_of }
 
+// A picture has space for the largest room and its wall, which reach column f and row 5.
+const max_width = max_room_width + 1
+const max_height = max_room_height + 1
+
 // Stones as they're written down. They needn't make a problem, or even obey the rules.
-pub data Position { board: Board, marked: Points }
+pub data Position {
+  board: Board = Board { black: Points {}, white: Points {} },
+  marked: Points = Points {},
+  is_too_large: Bool = false,  // There were more stones, too far out to keep.
+}
 
 pub fn Position.of(exercise: Exercise) -> Position {
   Position { board: exercise.problem.board, marked: exercise.problem.marked() }
@@ -40,4 +49,46 @@ pub fn write(exercises: [Exercise]) -> Text {
   }
 
   text
+}
+
+pub type ReadError = no_position | wrong_character(line_number: Int)
+
+fn Position.put(edit self, column: Size, row: Size, symbol: u8) {
+  if symbol == '.' { return }
+  if column >= max_width or row >= max_height {
+    @is_too_large = true
+    return
+  }
+
+  stone = Points.only(point_at(column, row))
+  if symbol == 'T' { @marked = @marked.plus(stone) }
+  if symbol == 'X' {
+    @board.black = @board.black.plus(stone)
+  } else {
+    @board.white = @board.white.plus(stone)
+  }
+}
+
+// Takes bytes, so that a comment may be in any encoding.
+pub fn read(file: [u8]) -> List<Position> {
+  var positions = List<Position>(), row = 0
+  for index, line in file.split('\n').list() {
+    symbols = line.filter(symbol => symbol is not ' ' | '\r')
+    if symbols.starts_with("#") { continue }
+    if symbols.is_empty() {
+      row = 0
+      continue
+    }
+
+    if row == 0 { positions.push(Position {}) }
+    for column, symbol in symbols {
+      if symbol is not 'X' | 'O' | 'T' | '.' { fail ReadError.wrong_character(index + 1) }
+      positions[positions.size - 1].put(column, row, symbol)
+    }
+
+    row += 1
+  }
+
+  if positions.is_empty() { fail ReadError.no_position }
+  positions
 }

@@ -1,3 +1,4 @@
+import ./model
 import ./samples
 
 test "a problem is written in the smallest rectangle that holds its stones" {
@@ -17,4 +18,52 @@ test "a problem is written in the smallest rectangle that holds its stones" {
 
 
     """
+}
+
+const in_atari = Position { board: model.board("OO.X XXXX"), marked: Points.of([0, 1]) }
+
+test "what's written reads back" {
+  exercises = [samples.snapback(), samples.exercise(samples.three_in_a_row, 4)]
+  expect read(write(exercises)) == exercises.map(exercise => Position.of(exercise))
+}
+
+test "spaces, carriage returns, comments and spare dots make no difference" {
+  file = each(
+    "TT.X\nXXXX",
+    "\n\n T T . X \r\nXX\rXX\r\n  \r\n\n",
+    "# one\nTT.X\n  # a comment isn't a blank line\nXXXX\n\n# TTX\n",
+    "TT.X............\nXXXX\n{".\n".repeat(12)}",
+  )
+
+  expect read(file) == [in_atari]
+}
+
+test "a comment may hold any bytes" {
+  expect read(concat(["#", [u8(0xe9), 0, '\t'], "\nTT.X\nXXXX"])) == [in_atari]
+}
+
+test "a blank line parts two positions, and a row of dots doesn't" {
+  expect read("TT.X\nXXXX\n \r\nTT.X\nXXXX") == [in_atari, in_atari]
+  expect read("O\n.\nX") == [Position { board: model.board("O . X") }]
+  expect read(".") == [Position {}]
+}
+
+test "a position is too large if it has a stone beyond column f or row 5" {
+  (column, row, stone) = (each(0..11), each(0..11), each("X", "O", "T"))
+  [position] = read("{".\n".repeat(row)}{".".repeat(column)}{stone}") else panic("there's one")
+  expect position.is_too_large == (column > 5 or row > 4)
+}
+
+test "a file needs a position" {
+  expect read(each("", " \r\n\n", "# TT.X\n# XXXX\n")) fails :no_position
+}
+
+test "the first line with any other character is named" {
+  wrong = each("x", "\t", "#", "0", "é", "\u{feff}")
+  expect read("# one\r\nTT.X\n\n.........{wrong}\nW") fails :wrong_character(4)
+}
+
+test "any bytes are read or refused" (file: List<u8>) {
+  positions = read(file) catch _ { return }
+  expect not positions.is_empty()
 }
