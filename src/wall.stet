@@ -31,6 +31,15 @@ pub fn is_secure(room: Points, board: Board) -> Bool {
     and board.liberties(group).minus(room).count() >= min_liberties
 }
 
+// The empty points that are joined to the rest of the board, whose far corner is always empty.
+pub fn outside_of(board: Board) -> Points { board.empty().joined_to(Points.only(63)) }
+
+// All that's neither outside, nor in a black group that touches the outside.
+pub fn room_in(board: Board) -> Points {
+  outside = outside_of(board)
+  outside.plus(board.black.joined_to(outside.neighbors())).complement()
+}
+
 // The most liberties that a move can take from the wall outside.
 pub spec fn cost(room: Points, move: Move) -> Int {
   if is_in_room(room, move) { 0 } else { 1 }
