@@ -82,7 +82,7 @@ fn is_alike(a: Problem, b: Problem, is_mirrored: Bool) -> Bool {
   a.board.black.among(arena) == black.among(arena)
 }
 
-fn is_same_position(a: Exercise, b: Exercise) -> Bool {
+pub fn is_same_position(a: Exercise, b: Exercise) -> Bool {
   claim result == is_repeat(a, b)
 
   is_alike(a.problem, b.problem, is_mirrored: false)

@@ -8,7 +8,7 @@ import ./search { Fight, KoRule, is_in_room }
 import ./wall
 
 // A beginner should be able to see why a try fails, so White has to have two eyes this soon.
-const max_moves_to_live = 3
+pub const max_moves_to_live = 3
 
 pub type Exercise {
   pub readonly problem: Problem,

@@ -34,3 +34,40 @@ test fault_in {
 test "the room has the pockets in the wall, but not the stones that are joined to it" {
   expect fight_in(written(".TX.X XTXXX XXX")).room == model.board("OO.O .O").white
 }
+
+fn judged(pictures: [Text]) -> List<Text> {
+  verdicts_on(pictures.map(picture => written(picture))).map(verdict => verdict.words())
+}
+
+fn judged_alone(picture: Str) -> Text { judged([picture])[0] }
+
+test judged_alone {
+  "...TX TTTTX XXXXX"                  => "Capture in 4 moves, starting at b1"
+  ".TXX O..X OOOX XXXX"                => "Capture in 3 moves, starting at c2"
+  "OOO.TX ....TX .OO.XX OXXXX XX"      => "Capture in 5 moves, starting at d2"
+  "TT.X XXXX"                          => "Capture in 1 move, starting at c1"
+  "X..XTX XXXTTX TTTT.X XXXXXX"        => "Capture in 1 move, starting at e3"
+  ".T.OOX TT.OXX ....OX OOOO.X XXXXXX" => "no capture"
+  "....TX TTTTTX XXXXXX"               => "no capture"
+  "...TX .TTTX TTXXX XXX"              => "depends on a ko"
+  "..TX ..TX TTTX XXXX"                => "several starts: a2 b1 b2"
+  "X.XTX ...TX TTTTX XXXXX"            => "no escape after a2 b1"
+  ".TX.X TTXXX XXX"                    => "no escape after d1"  // A stone in a pocket of the wall is a try too.
+  "O.O.X XOOXX .O.X TXXX XX"           => "depends on a ko"  // The wrong try at b1 takes one.
+  ".O.TX ..XTX .TTTX OXXXX XX"         => "depends on a ko"  // So does Black's best move after a try.
+}
+
+test "a repeat names the first problem like it, even mirrored or in another wall" {
+  expect judged(["...TX TTTTX XXXXX", ".TX .TX .TX TTX XXX", "...TX TTTTX XXXXX XXX"])
+    == ["Capture in 4 moves, starting at b1", "same as 1", "same as 1"]
+}
+
+test "only a faultless problem is repeated, and any other fault comes first" {
+  (sound, with_pocket) = (".TX TTX XXX", ".TX.X TTXXX XXX")
+  expect judged([with_pocket, sound, with_pocket, sound]) == [
+    "no escape after d1",
+    "Capture in 1 move, starting at a1",
+    "no escape after d1",
+    "same as 2",
+  ]
+}

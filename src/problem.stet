@@ -6,7 +6,9 @@ import ./search { Fight, KoRule, follows, ordinary_ko }
 import ./wall
 
 // How many moves Black needs. Longer captures are rare in a room this small.
-pub type MoveCount = Int where 1 <= it <= 5
+pub const max_moves = 5
+
+pub type MoveCount = Int where 1 <= it <= max_moves
 
 // Black is to play, and to capture within `limit` black moves. `key` is the way to start.
 pub type Problem {
