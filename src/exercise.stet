@@ -1,10 +1,10 @@
 // A problem with its answers: the solution, and White's reply to each wrong try.
-import ./board { Move, agree }
+import ./board { Board, Move, agree }
 import ./life
 import ./line { Line, Turn }
 import ./outside { Games, escape_holds_outside, widens }
 import ./problem { Problem }
-import ./search { Fight, KoRule, is_in_room }
+import ./search { Fight, KoRule, is_in_room, play_barring }
 import ./wall
 
 // A beginner should be able to see why a try fails, so White has to have two eyes this soon.
@@ -72,7 +72,10 @@ pub spec fn is_best_play(problem: Problem, turn: Turn) -> Bool {
 }
 
 // Returns none if a wrong try is merely slow, or if an answer can't be shown without a ko.
-pub fn Exercise.of(problem: Problem) -> Exercise? {
+//
+// White's most natural answer may lead to a ko that another would avoid. Only `avoids_kos` looks
+// for that other one. Seeded sheets don't, since finding more exercises would change them.
+pub fn Exercise.of(problem: Problem, avoids_kos: Bool = false) -> Exercise? {
   var refutations = List<Line>()
   for at, move in problem.fight.moves {
     invariant every line in refutations {
@@ -91,7 +94,7 @@ pub fn Exercise.of(problem: Problem) -> Exercise? {
     if problem.board.play(:black, move) is none { continue }
     prove problem.fight.moves.has(move)
     prove is_wrong_try(problem, move)
-    refutations.push(try refute(problem, try Line(problem).then(move)))
+    refutations.push(try refute(problem, try Line(problem).then(move), avoids_kos))
   }
 
   // The tries that leave White the fewest liberties are the most tempting, so they come first.
@@ -155,8 +158,16 @@ fn solve(problem: Problem) -> Line? {
   line
 }
 
+// Whether Black, without taking a ko, can make White use all of `needed` more moves to live.
+fn can_press(fight: Fight, board: Board, needed: Int) -> Bool {
+  fight.moves.any(move => {
+    after = play_barring(:black, board, :black, move) else return false
+    not life.can_live(fight, after, needed - 1)
+  })
+}
+
 // Goes on from a black move until White has two eyes, by the quickest way.
-fn refute(problem: Problem, line: Line) -> Line? {
+fn refute(problem: Problem, line: Line, avoids_kos: Bool) -> Line? {
   proved require line.start == problem.board and line.turns.size % 2 == 1
   proved require every turn in line.turns { keeps_white_safe(problem, turn) }
   claim if result is some(whole) {
@@ -166,8 +177,10 @@ fn refute(problem: Problem, line: Line) -> Line? {
   fight = problem.fight
   left = max_moves_to_live - line.turns.size / 2
   needed = try life.moves_to_live(fight, line.board, left)
-  answered =
-    try continued(problem, line, turn => { life.lives_with(fight, turn.before, turn.move, needed) })
+  answered = try continued(problem, line, turn => {
+    life.lives_with(fight, turn.before, turn.move, needed)
+      and (not avoids_kos or can_press(fight, turn.after, needed - 1))
+  })
 
   proof life.more_time_is_no_harm(fight, answered.board, needed - 1, left - 1)
   prove keeps_white_safe(problem, answered.last_turn())
@@ -175,7 +188,7 @@ fn refute(problem: Problem, line: Line) -> Line? {
   pressed =
     try continued(problem, answered, turn => not life.can_live(fight, turn.after, needed - 2))
   prove keeps_white_safe(problem, pressed.last_turn())
-  refute(problem, pressed)
+  refute(problem, pressed, avoids_kos)
 }
 
 // A pupil who's shown that a try fails is never misled. After any of White's moves in the diagram,

@@ -71,3 +71,11 @@ test "only a faultless problem is repeated, and any other fault comes first" {
     "same as 2",
   ]
 }
+
+test "a ko is no fault if another answer that's as quick avoids it" {
+  exercise = exercise_in(written(".OO.TX O...TX X.XOXX OOOOX XXXXX"))
+  expect exercise.refutations.any(line => line.turns.size == 6)
+
+  // Seeded sheets have always left such a position out, so they still have to.
+  expect Exercise.of(exercise.problem) is none
+}
