@@ -77,10 +77,22 @@ pub fn verdicts_on(positions: [Position]) -> List<Verdict> {
   verdicts
 }
 
-pub fn Verdict.words(self) -> Text {
+pub fn exercises_if_faultless(verdicts: [Verdict]) -> List<Exercise>? {
+  var exercises = List<Exercise>()
+  for verdict in verdicts {
+    :faultless(exercise) = verdict else return none
+    exercises.push(exercise)
+  }
+
+  exercises
+}
+
+fn Verdict.words(self) -> Text {
   match self {
     :faultless(exercise) =>
       "{captions.task(exercise.problem)}, starting at {name_of(:stone(exercise.problem.key))}"
     :faulty(fault) => fault.words()
   }
 }
+
+pub fn Verdict.line(self, index: Int) -> Text { "{index + 1}. {@words()}" }

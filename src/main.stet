@@ -2,26 +2,33 @@
 import cli
 import io
 import ./compose { Effort }
+import ./exercise { Exercise }
+import ./judge
 import ./position
 import ./problem { MoveCount }
 import ./recipe { ProblemCount, Recipe }
 import ./sheet
+import ./source { Source }
 
 // Makes an SVG sheet of beginners' go problems, with their answers.
 data Options {
-  count: ProblemCount = 6,  // how many problems to make
-  moves: MoveCount?,        // Black's moves in each problem, or else they rise from 2 to 4
-  seed: Int?,               // the same seed gives the same problems, or else they're new
-  only: sheet.Part?,        // draw just this part of the sheet
-  out: cli.File?,           // save the sheet here, or else print it
-  text: Bool,               // give the problems as text, in place of SVG
-} where not (text and only is not none), "--text can't be used with --only"
+  count: ProblemCount?,  // how many problems to make, or else 6
+  moves: MoveCount?,     // Black's moves in each problem, or else they rise from 2 to 4
+  seed: Int?,            // the same seed gives the same problems, or else they're new
+  from: cli.File?,       // take the problems from this file of positions
+  only: sheet.Part?,     // draw just this part of the sheet
+  out: cli.File?,        // save the sheet here, or else print it
+  text: Bool,            // give the problems as text, in place of SVG
+}
+  where from is none or seed is none and count is none and moves is none,
+    "--from can't be used with --seed, --count or --moves",
+    not (text and only is not none), "--text can't be used with --only"
 
 Options is cli.Cli { count as "-n --count", only as "--only", out as "-o --out" }
 
 // Draws a seed if none was given.
 fn Options.recipe(self) -> Recipe {
-  Recipe { seed: @seed else Random.below(1_000_000), count: @count, moves: @moves }
+  Recipe { seed: @seed else Random.below(1_000_000), count: @count else 6, moves: @moves }
 }
 
 fn main() -> u8 {
@@ -34,23 +41,51 @@ fn main() -> u8 {
 fn make_sheet(effort: Effort) -> u8 {
   // If the problems run out, that's reported, and no sheet is printed or saved.
   claim if compose.compose failed _ { result == 1 }
-  claim before io.save_or_print(_, _) { compose.compose returned _ }
-  claim never uses files except [io.save_or_print]
+  claim before io.save_or_print(_, _) { compose.compose returned _ or judge.verdicts_on returned _ }
+
+  claim never uses files except [io.save_or_print, io.read]
   claim never uses Stdout except [io.save_or_print, cli.read, cli.report]
 
   // The foot has the recipe that the problems on the sheet were made from.
-  claim before sheet.draw(drawn, foot, _) { Recipe.exercises(foot, _) returned drawn }
+  claim before sheet.draw(drawn, foot, _) {
+    if foot is :seeded(recipe) { Recipe.exercises(recipe, _) returned drawn }
+  }
 
   options = cli.read<Options>("cornered") catch e { return cli.report(e) }
+  if options.from is some(file) { return make_from_file(options, file.path(), file.text()) }
+
   recipe = options.recipe()
   exercises = recipe.exercises(effort) catch e {
     return io.report(1, "cornered: ran out of new problems after {e.made}, so ask for fewer")
   }
 
+  write_sheet(options, exercises, :seeded(recipe))
+}
+
+fn make_from_file(options: Options, path: Path, name: Str) -> u8 {
+  contents = io.read(path) catch e { return io.report(2, "cornered: couldn't read {e}") }
+  positions = position.read(contents) catch e {
+    return io.report(2, match e {
+      :no_position => "cornered: {name} has no position"
+      :wrong_character(number) =>
+        "cornered: line {number} of {name} has a character other than X, O, T or a dot"
+    })
+  }
+
+  verdicts = judge.verdicts_on(positions)
+  for index, verdict in verdicts {
+    if verdict is :faulty(_) { io.print_error(verdict.line(index)) }
+  }
+
+  exercises = judge.exercises_if_faultless(verdicts) else return 4
+  write_sheet(options, exercises, :file(name))
+}
+
+fn write_sheet(options: Options, exercises: [Exercise], source: Source) -> u8 {
   output = if options.text {
     position.write(exercises)
   } else {
-    sheet.draw(exercises, recipe, options.only)
+    sheet.draw(exercises, source, options.only)
   }
 
   io.save_or_print(options.out?.path(), add => add(output)) catch e {

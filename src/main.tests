@@ -95,7 +95,7 @@ test "any sheet is made again by its foot" (seed: Int?, count: FewProblems, move
 
 test "the command draws what its recipe gives at full effort" with scenarios {
   recipe = Recipe { seed: -5, count: 2, moves: 3 }
-  expected = sheet.draw(recipe.exercises(compose.full_effort), recipe, none)
+  expected = sheet.draw(recipe.exercises(compose.full_effort), :seeded(recipe), none)
   with_tool(() => {
     expect run_command("--seed -5 --count 2 --moves 3").stdout == expected
   })
@@ -154,5 +154,87 @@ test "running out of problems is reported, and nothing is written" with scenario
     // Asking for as many as it did find works.
     run = run_command("-n 22 --moves 4 --seed 1 --only problems")
     expect run.exit_code == 0 and reader.pictures(run.stdout).size == 22
+  })
+}
+
+const three_in_a_row = "...TX\nTTTTX\nXXXXX\n"
+const square_four = "..TX\n..TX\nTTTX\nXXXX\n"
+
+test "a file's positions make a sheet, in order, each in the fewest moves" with scenarios {
+  with_tool(() => {
+    write_file(
+      "week 3.txt",
+      "# week 3\r\n\r\n\r\n. . . T X . .\r\nT T T T X\r\n# the wall\r\nX X X X X\r\n. . . . .\r\n"
+        + "  \r\n  # an easy one\r\nTT.X\r\nXXXX\r\n\r\n..TX\r\n.TTX\r\nTTXX\r\nXXX",
+    )
+
+    text = "# 1. Capture in 4 moves\n...TX\nTTTTX\nXXXXX\n\n# 2. Capture in 1 move\nTT.X\nXXXX\n\n"
+      + "# 3. Capture in 4 moves\n..TX\n.TTX\nTTXX\nXXX.\n\n"
+    expect run_command("--from 'week 3.txt' --text") == CommandResult { stdout: text }
+    expect run_command("--from 'week 3.txt' --text -o tidy.txt") == CommandResult {}
+    expect read_file("tidy.txt") == text
+
+    whole = run_command("--from tidy.txt").stdout
+    expect reader.pictures(run_command("--from tidy.txt --only problems").stdout)
+      == reader.pictures(whole)[..3]
+    expect reader.pictures(run_command("--from tidy.txt --only answers").stdout)
+      == reader.pictures(whole)[3..]
+  })
+}
+
+test "any sheet that's saved as text is made again but for its foot" (
+  seed: Int,
+  count: FewProblems,
+  moves: MoveCount?,
+) with scenarios {
+  set_time_limit(120s)
+  var typed = "--seed={seed} -n {count}"
+  if moves is some(given) { typed.add(" --moves={given}") }
+  scenarios.run(brief_main, autostart: false, () => {
+    expect run_command("{typed} --text -o kept.txt") == CommandResult {}
+    (first, again) = (run_command(typed).stdout, run_command("--from kept.txt").stdout)
+    expect again.replace(reader.foot(again), reader.foot(first)) == first
+  })
+}
+
+test "only the faults are given if there are any, and nothing is printed or saved" with scenarios {
+  options = each("", "--only problems", "--text", "-o new.svg", "-o old.svg")
+  with_tool(() => {
+    write_file("old.svg", "last week's sheet")
+    write_file("club.txt", "{three_in_a_row}\n{square_four}\n{three_in_a_row}")
+    expect run_command("--from club.txt {options}")
+      == CommandResult { exit_code: 4, stderr: "2. several starts: a2 b1 b2\n3. same as 1\n" }
+
+    expect read_file("new.svg") is none and read_file("old.svg") == "last week's sheet"
+  })
+}
+
+test "a file that can't be used is refused" with scenarios {
+  (name, message) = each(
+    ("missing.txt", "couldn't read"),
+    ("empty.txt", "has no position"),
+    ("club.txt", "line 7 "),
+  )
+
+  with_tool(() => {
+    write_file("empty.txt", "# nothing yet\n\n")
+    write_file("club.txt", "# two\nTT.X\nXXXX\n\n\n...TX\nTTTWX\nXXXXX\n")
+    run = run_command("--from {name}")
+    expect run.exit_code == 2 and run.stdout == "" and run.stderr.contains(message)
+  })
+}
+
+test "options that don't go together are refused" with scenarios {
+  arguments = each(
+    "--from club.txt --seed 1",
+    "--from club.txt --count 6",
+    "--from club.txt --moves 4",
+    "--from club.txt --text --only answers",
+  )
+
+  with_tool(() => {
+    write_file("club.txt", three_in_a_row)
+    run = run_command(arguments)
+    expect run.exit_code == 2 and run.stdout == "" and run.stderr.starts_with("cornered: --")
   })
 }

@@ -6,7 +6,7 @@ import ./life
 import ./line { Line }
 import ./picture
 import ./problem { Problem }
-import ./recipe { Recipe }
+import ./source { Source }
 
 pub type Part = problems | answers
 
@@ -149,8 +149,8 @@ fn answers_part(exercises: [Exercise]) -> Block {
   stack(blocks)
 }
 
-// Returns an SVG file with both parts, or with `only` one. The recipe goes at the foot.
-pub fn draw(exercises: [Exercise], recipe: Recipe, only: Part?) -> Text {
+// Returns an SVG file with both parts, or with `only` one. The source goes at the foot.
+pub fn draw(exercises: [Exercise], source: Source, only: Part?) -> Text {
   name = "Capture the Cornered Stones"
   var blocks = List<Block>()
   if only != :answers {
@@ -162,7 +162,7 @@ pub fn draw(exercises: [Exercise], recipe: Recipe, only: Part?) -> Text {
     blocks.push(stack([text(:title, "Answers", 58), answers_part(exercises)]))
   }
 
-  blocks.push(text(:caption, "{name}, made with {recipe.options()}", caption_line_height))
+  blocks.push(text(:caption, "{name}, made with {source.options(exercises)}", caption_line_height))
 
   content = stack(blocks)
   height = content.height + 2 * margin

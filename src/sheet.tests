@@ -1,11 +1,12 @@
 import ./compose { Effort }
 import ./page
 import ./reader
+import ./recipe { Recipe }
 import ./samples
 import ./teacher
 
 fn sample_sheet(only: Part?) -> Text {
-  draw([samples.exercise(samples.three_in_a_row, 4)], Recipe { seed: 7, count: 1 }, only)
+  draw([samples.exercise(samples.three_in_a_row, 4)], :seeded(Recipe { seed: 7, count: 1 }), only)
 }
 
 test "a sheet has the problem, its solution and each wrong try" {
@@ -19,7 +20,8 @@ test "a sheet has the problem, its solution and each wrong try" {
 }
 
 test "every picture has triangles on the stones to capture, and on no others" {
-  pictures = reader.pictures(draw([samples.snapback()], Recipe { seed: 7, count: 1 }, none))
+  pictures =
+    reader.pictures(draw([samples.snapback()], :seeded(Recipe { seed: 7, count: 1 }), none))
   expect pictures[0].solid.points('O').count() == 11
   for found in pictures { expect found.marked == [24, 25] }
 }
@@ -37,7 +39,7 @@ test "a teacher finds nothing wrong with a long sheet of any length of problem" 
   set_time_limit(120s)
   limit = each(1..=5)
   recipe = Recipe { seed: 1, count: 12, moves: limit }
-  findings = teacher.check(draw(recipe.exercises(brief), recipe, none))
+  findings = teacher.check(draw(recipe.exercises(brief), :seeded(recipe), none))
   expect findings.limits == List.filled(12, limit)
 
   // The longest problems are the likeliest to have passes, and answers of several white moves.
@@ -51,7 +53,7 @@ test "a problem doesn't come twice with another wall around it" {
 
   // Each of these seeds finds a problem inside two different walls, and with 2 it's mirrored too.
   recipe = Recipe { seed: each(2, 5), count: 24, moves: 3 }
-  expect teacher.check(draw(recipe.exercises(brief), recipe, none)).limits.size == 24
+  expect teacher.check(draw(recipe.exercises(brief), :seeded(recipe), none)).limits.size == 24
 }
 
 test "a teacher finds nothing wrong with a sheet from any seed" (seed: Int) {
@@ -59,7 +61,7 @@ test "a teacher finds nothing wrong with a sheet from any seed" (seed: Int) {
   limit = seed.floor_mod(5) + 1
   recipe = Recipe { seed, count: 1, moves: limit }
   exercises = recipe.exercises(Effort { ..brief, max_batches: 20 })
-  expect teacher.check(draw(exercises, recipe, none)).limits == [limit]
+  expect teacher.check(draw(exercises, :seeded(recipe), none)).limits == [limit]
 }
 
 test "the pupils' part gives nothing away" {
@@ -82,14 +84,14 @@ test "a fold line parts the problems from the answers, only when there are both"
 test "each part shows the exercises as they were given, and in that order" {
   recipe = Recipe { seed: 1, count: 6 }
   exercises = recipe.exercises(brief).reversed()
-  sections = reader.sections(draw(exercises, recipe, each(Part.all)))
+  sections = reader.sections(draw(exercises, :seeded(recipe), each(Part.all)))
   expect sections.map(section => section.pictures[0].start().board())
     == exercises.map(exercise => exercise.problem.board)
 }
 
 test "the longest foot fits on the page" {
   recipe = Recipe { seed: Int.min_value(), count: Int.max_value(), moves: 5 }
-  expect page.read(draw([samples.snapback()], recipe, none)).is_tidy()
+  expect page.read(draw([samples.snapback()], :seeded(recipe), none)).is_tidy()
 }
 
 test "the answers can be drawn by themselves" {

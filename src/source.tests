@@ -1,0 +1,21 @@
+import ./samples
+
+fn foot_for(name: Str) -> Text { Source.file(name).options([samples.snapback()]) }
+
+// If these change, every handout that was printed from a file is refused. They were worked out by
+// another program.
+test "the six digits are as ever, and follow the stones and the order" {
+  long = samples.exercise(samples.three_in_a_row, 4)
+  short = samples.exercise("OO.X XXXX", 1)
+  expect check_of([long]) == 734174 and check_of([samples.snapback()]) == 564519
+  expect check_of([short, long]) == 819565
+  expect Source.file("a").options([long, short]) == "--from a --check 019122"
+  expect check_of([samples.exercise(".OX .OX .OX OOX XXX", 4)]) == 324442
+  expect check_of([samples.exercise("...OX OOOOX XXXXX XXX", 4)]) == 164102
+}
+
+test foot_for {
+  "week3.txt"            => "--from week3.txt --check 564519"
+  "./club/../week-3.txt" => "--from ./club/../week-3.txt --check 564519"
+  "week 3.txt"           => "--from 'week 3.txt' --check 564519"
+}
