@@ -3,7 +3,7 @@ import cli
 import io
 import ./compose { Effort }
 import ./exercise { Exercise }
-import ./judge
+import ./judge { Verdict }
 import ./position
 import ./problem { MoveCount }
 import ./recipe { ProblemCount, Recipe }
@@ -16,12 +16,15 @@ data Options {
   moves: MoveCount?,     // Black's moves in each problem, or else they rise from 2 to 4
   seed: Int?,            // the same seed gives the same problems, or else they're new
   from: cli.File?,       // take the problems from this file of positions
+  report: Bool,          // just say what each of those positions is, or what's wrong with it
   only: sheet.Part?,     // draw just this part of the sheet
   out: cli.File?,        // save the sheet here, or else print it
   text: Bool,            // give the problems as text, in place of SVG
 }
   where from is none or seed is none and count is none and moves is none,
     "--from can't be used with --seed, --count or --moves",
+    not report or from is not none, "--report needs --from",
+    not report or only is none and out is none and not text, "--report takes no option but --from",
     not (text and only is not none), "--text can't be used with --only"
 
 Options is cli.Cli { count as "-n --count", only as "--only", out as "-o --out" }
@@ -44,7 +47,7 @@ fn make_sheet(effort: Effort) -> u8 {
   claim before io.save_or_print(_, _) { compose.compose returned _ or judge.verdicts_on returned _ }
 
   claim never uses files except [io.save_or_print, io.read]
-  claim never uses Stdout except [io.save_or_print, cli.read, cli.report]
+  claim never uses Stdout except [io.save_or_print, print_report, cli.read, cli.report]
 
   // The foot has the recipe that the problems on the sheet were made from.
   claim before sheet.draw(drawn, foot, _) {
@@ -73,12 +76,24 @@ fn make_from_file(options: Options, path: Path, name: Str) -> u8 {
   }
 
   verdicts = judge.verdicts_on(positions)
+  if options.report { return print_report(verdicts) }
+
   for index, verdict in verdicts {
     if verdict is :faulty(_) { io.print_error(verdict.line(index)) }
   }
 
   exercises = judge.exercises_if_faultless(verdicts) else return 4
   write_sheet(options, exercises, :file(name))
+}
+
+fn print_report(verdicts: [Verdict]) -> u8 {
+  io.with_stdout(add => {
+    for index, verdict in verdicts { add("{verdict.line(index)}\n") }
+  }) catch e {
+    return io.report(3, "cornered: couldn't write the report: {e}")
+  }
+
+  if verdicts.any(verdict => verdict is :faulty(_)) { 4 } else { 0 }
 }
 
 fn write_sheet(options: Options, exercises: [Exercise], source: Source) -> u8 {

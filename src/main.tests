@@ -210,6 +210,7 @@ test "only the faults are given if there are any, and nothing is printed or save
 }
 
 test "a file that can't be used is refused" with scenarios {
+  options = each("", "--report")
   (name, message) = each(
     ("missing.txt", "couldn't read"),
     ("empty.txt", "has no position"),
@@ -219,7 +220,7 @@ test "a file that can't be used is refused" with scenarios {
   with_tool(() => {
     write_file("empty.txt", "# nothing yet\n\n")
     write_file("club.txt", "# two\nTT.X\nXXXX\n\n\n...TX\nTTTWX\nXXXXX\n")
-    run = run_command("--from {name}")
+    run = run_command("--from {name} {options}")
     expect run.exit_code == 2 and run.stdout == "" and run.stderr.contains(message)
   })
 }
@@ -230,6 +231,12 @@ test "options that don't go together are refused" with scenarios {
     "--from club.txt --count 6",
     "--from club.txt --moves 4",
     "--from club.txt --text --only answers",
+    "--report",
+    "--report --seed 1",
+    "--from club.txt --report --count 1",
+    "--from club.txt --report --only problems",
+    "--from club.txt --report -o report.txt",
+    "--from club.txt --report --text",
   )
 
   with_tool(() => {
@@ -237,4 +244,58 @@ test "options that don't go together are refused" with scenarios {
     run = run_command(arguments)
     expect run.exit_code == 2 and run.stdout == "" and run.stderr.starts_with("cornered: --")
   })
+}
+
+// Each case is a position, with spaces between its rows, and what the report says of it.
+fn expect_report(exit_code: u8, cases: [(Text, Text)]) {
+  var file = "", report = ""
+  for index, (picture, words) in cases {
+    file.add("{picture.replace(" ", "\n")}\n\n")
+    report.add("{index + 1}. {words}\n")
+  }
+
+  with_tool(() => {
+    write_file("club.txt", file)
+    expect run_command("--from club.txt --report") == CommandResult { exit_code, stdout: report }
+  })
+}
+
+test "a report gives each problem's length and start" with scenarios {
+  expect_report(0, [
+    ("...TX TTTTX XXXXX", "Capture in 4 moves, starting at b1"),
+    (".TXX O..X OOOX XXXX", "Capture in 3 moves, starting at c2"),
+    ("OOO.TX ....TX .OO.XX OXXXX XX", "Capture in 5 moves, starting at d2"),
+    ("TT.X XXXX", "Capture in 1 move, starting at c1"),
+    ("X..XTX XXXTTX TTTT.X XXXXXX", "Capture in 1 move, starting at e3"),
+    (".O.OOX XOOOOX ..OOXX TTXXX XXX", "Capture in 2 moves, starting at b3"),
+  ])
+}
+
+test "a report gives the faults in the stones" with scenarios {
+  expect_report(4, [
+    ("....TTX TTTTTTX XXXXXXX", "too large"),
+    (".TX .TX .TX .TX TTX XXX", "too large"),
+    ("TTX XXX", "a group has no liberty"),
+    ("...OX OOOOX XXXXX", "mark one whole group"),
+    ("...TX TTOOX XXXXX", "mark one whole group"),
+    ("T.TX XXXX", "mark one whole group"),
+    ("...TX TTTTX XXXX", "unsafe wall"),
+    ("...TX TTTT XXXXX", "unsafe wall"),
+    ("T.X XXX", "unsafe wall"),
+    ("...TX ...TX ...TX TTTTX XXXXX", "too open"),
+    (".T.OOX TT.OXX ....OX OOOO.X XXXXXX", "no capture"),
+  ])
+}
+
+test "a report gives the faults in the play, and the repeats" with scenarios {
+  expect_report(4, [
+    ("....TX TTTTTX XXXXXX", "no capture"),
+    ("...TX .TTTX TTXXX XXX", "depends on a ko"),
+    ("..TX ..TX TTTX XXXX", "several starts: a2 b1 b2"),
+    ("X.XTX ...TX TTTTX XXXXX", "no escape after a2 b1"),
+    ("...TX TTTTX XXXXX", "Capture in 4 moves, starting at b1"),
+    (".TX .TX .TX TTX XXX", "same as 5"),
+    ("...TX TTTTX XXXXX XXX", "same as 5"),
+    ("..TX .TTX TTXX XXX", "Capture in 4 moves, starting at a1"),
+  ])
 }
