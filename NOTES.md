@@ -22,6 +22,7 @@ None.
 - The foot of a sheet from a file gives `--from`, with the name as it was typed, and then `--check`.
 - In a file, a comment doesn't part two positions, and may hold any bytes. Elsewhere a tab, a small letter or a byte-order mark is a wrong character. Dots beyond column f or row 5 do no harm.
 - Any stone or mark counts toward the six digits, even one in the wall. The file's name doesn't.
+- `--check` takes a whole number, and anything else is a wrong option. If the file has faults too, they're listed before the message that it has changed.
 - Only Black's moves count toward the stated number, and the sheet says so. A pass counts as a move.
 - Every other legal first stone inside the wall is a tempting try, and is refuted. A first pass or a stone outside the wall needs no diagram.
 - The side that succeeds never takes a ko. Black has to capture without taking one, and White has to refute each try without taking one, while the opponent takes and retakes freely.

@@ -8,7 +8,7 @@ import ./position
 import ./problem { MoveCount }
 import ./recipe { ProblemCount, Recipe }
 import ./sheet
-import ./source { Source }
+import ./source { Source, check_of }
 
 // Makes an SVG sheet of beginners' go problems, with their answers.
 data Options {
@@ -16,6 +16,7 @@ data Options {
   moves: MoveCount?,     // Black's moves in each problem, or else they rise from 2 to 4
   seed: Int?,            // the same seed gives the same problems, or else they're new
   from: cli.File?,       // take the problems from this file of positions
+  check: Int?,           // stop if those have changed since a foot gave this number
   report: Bool,          // just say what each of those positions is, or what's wrong with it
   only: sheet.Part?,     // draw just this part of the sheet
   out: cli.File?,        // save the sheet here, or else print it
@@ -23,8 +24,9 @@ data Options {
 }
   where from is none or seed is none and count is none and moves is none,
     "--from can't be used with --seed, --count or --moves",
-    not report or from is not none, "--report needs --from",
-    not report or only is none and out is none and not text, "--report takes no option but --from",
+    from is not none or check is none and not report, "--check and --report need --from",
+    not report or check is none and only is none and out is none and not text,
+    "--report takes no option but --from",
     not (text and only is not none), "--text can't be used with --only"
 
 Options is cli.Cli { count as "-n --count", only as "--only", out as "-o --out" }
@@ -82,8 +84,13 @@ fn make_from_file(options: Options, path: Path, name: Str) -> u8 {
     if verdict is :faulty(_) { io.print_error(verdict.line(index)) }
   }
 
-  exercises = judge.exercises_if_faultless(verdicts) else return 4
-  write_sheet(options, exercises, :file(name))
+  // A file with a fault has no six digits, so it isn't the one that a foot was printed from.
+  exercises = judge.exercises_if_faultless(verdicts)
+  if options.check is not none and options.check != exercises.map(found => check_of(found)) {
+    return io.report(4, "cornered: the problems in {name} have changed since that sheet was made")
+  }
+
+  write_sheet(options, exercises else return 4, :file(name))
 }
 
 fn print_report(verdicts: [Verdict]) -> u8 {

@@ -231,6 +231,9 @@ test "options that don't go together are refused" with scenarios {
     "--from club.txt --count 6",
     "--from club.txt --moves 4",
     "--from club.txt --text --only answers",
+    "--check 734174",
+    "--from club.txt --check digits",
+    "--from club.txt --report --check 734174",
     "--report",
     "--report --seed 1",
     "--from club.txt --report --count 1",
@@ -298,4 +301,41 @@ test "a report gives the faults in the play, and the repeats" with scenarios {
     ("...TX TTTTX XXXXX XXX", "same as 5"),
     ("..TX .TTX TTXX XXX", "Capture in 4 moves, starting at a1"),
   ])
+}
+
+const in_atari = "TT.X\nXXXX\n"
+
+test "the foot makes a file's sheet again, whatever happens to its comments and spacing"
+    with scenarios {
+  part = each("", "--only problems", "--only answers")
+  with_tool(() => {
+    write_file("club.txt", "{three_in_a_row}\n{in_atari}")
+    first = run_command("--from=club.txt {part}")
+    expect reader.foot(first.stdout) == "--from club.txt --check 019122"
+
+    write_file("club.txt", "# week 3\r\n{three_in_a_row}.\n\n\n T T . X . .\nXXXX")
+    expect run_command("{reader.foot(first.stdout)} {part}") == first
+  })
+}
+
+test "nothing is written if the problems have changed since the foot was printed" with scenarios {
+  options = each("--only answers", "--text", "-o old.svg")
+  (now, faults) = each(
+    ("{in_atari}\n{three_in_a_row}", ""),
+    ("{three_in_a_row}", ""),
+    ("{three_in_a_row}X\n\n{in_atari}", ""),
+    ("{three_in_a_row}\n{in_atari}\n{square_four}", "3. several starts: a2 b1 b2\n"),
+  )
+
+  with_tool(() => {
+    write_file("old.svg", "last week's sheet")
+    write_file("club.txt", now)
+    expect run_command("--from club.txt --check {each("019122", "000000")} {options}")
+      == CommandResult {
+        exit_code: 4,
+        stderr: "{faults}cornered: the problems in club.txt have changed since that sheet was made\n",
+      }
+
+    expect read_file("old.svg") == "last week's sheet"
+  })
 }
