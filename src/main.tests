@@ -1,4 +1,5 @@
 // These tests run the real main on a simulated machine.
+import shlex
 import server/scenarios { CommandResult, read_file, run_command, write_file }
 import ./reader
 import ./teacher
@@ -337,5 +338,15 @@ test "nothing is written if the problems have changed since the foot was printed
       }
 
     expect read_file("old.svg") == "last week's sheet"
+  })
+}
+
+test "the foot makes a file's sheet again, whatever the file is called" with scenarios {
+  name =
+    each("week 3.txt", "a   b ", "-3.txt", "--text", "Kim's \"<b>&amp;\"", "~", "#*;$x\\", "週")
+  with_tool(() => {
+    write_file(name, in_atari)
+    first = run_command("--from={shlex.quote(name)}")
+    expect first.exit_code == 0 and run_command(reader.foot(first.stdout)) == first
   })
 }

@@ -110,10 +110,16 @@ pub fn sections(svg: Str) -> List<Section> {
 }
 
 // The options in the last words on the sheet.
-pub fn foot(svg: Str) -> Str {
+pub fn foot(svg: Str) -> Text {
   last_words = svg.split_text("<text").list().last()?.cut('>').1 else panic("the sheet has words")
-  last_words.cut('<').0.strip_prefix("Capture the Cornered Stones, made with ")
+  var options: Text = last_words.cut('<').0.strip_prefix("Capture the Cornered Stones, made with ")
     else panic("the sheet has a foot")
+  for (entity, char) in [("#39", "'"), ("quot", "\""), ("lt", "<"), ("gt", ">"), ("amp", "&")] {
+    options = options.replace("&{entity};", char)
+  }
+
+  // A viewer shows a run of spaces as one.
+  options.words().list().join(" ")
 }
 
 // The position before the numbered stones were played.

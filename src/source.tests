@@ -18,4 +18,9 @@ test foot_for {
   "week3.txt"            => "--from week3.txt --check 564519"
   "./club/../week-3.txt" => "--from ./club/../week-3.txt --check 564519"
   "week 3.txt"           => "--from 'week 3.txt' --check 564519"
+  "Übung.txt"            => "--from Übung.txt --check 564519"
+  "Kim's $5"             => `--from 'Kim'\''s $5' --check 564519`
+  "-x.txt"               => "--from=-x.txt --check 564519"
+  "a   b"                => "--from 'a '' '' b' --check 564519"
+  "a\t'b"                => `--from $'a\011\047b' --check 564519`
 }
