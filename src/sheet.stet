@@ -149,6 +149,21 @@ fn answers_part(exercises: [Exercise]) -> Block {
   stack(blocks)
 }
 
+// About the most room that a character takes in any font, as a share of the font's size.
+table share_of(char: Char) -> F64 {
+  'm' or 'w' => 1.0
+  'a'..='z' or '0'..='9' or ' ' or '-' or '.' or '/' or '_' => 0.62
+  else       => 1.0
+}
+
+// A long file name makes the foot smaller, so that the six digits after it stay on the page.
+fn foot(words: Str) -> Block {
+  line = text(:caption, words, caption_line_height)
+  scale = F64(content_width) / (F64(Style.caption.size) * words.char_list().sum(share_of))
+  if scale >= 1.0 { return line }
+  Block { ..line, shapes: "<g transform=\"scale({scale.to_fixed(4)})\">\n{line.shapes}</g>\n" }
+}
+
 // Returns an SVG file with both parts, or with `only` one. The source goes at the foot.
 pub fn draw(exercises: [Exercise], source: Source, only: Part?) -> Text {
   name = "Capture the Cornered Stones"
@@ -162,7 +177,7 @@ pub fn draw(exercises: [Exercise], source: Source, only: Part?) -> Text {
     blocks.push(stack([text(:title, "Answers", 58), answers_part(exercises)]))
   }
 
-  blocks.push(text(:caption, "{name}, made with {source.options(exercises)}", caption_line_height))
+  blocks.push(foot("{name}, made with {source.options(exercises)}"))
 
   content = stack(blocks)
   height = content.height + 2 * margin

@@ -94,6 +94,12 @@ test "the longest foot fits on the page" {
   expect page.read(draw([samples.snapback()], :seeded(recipe), none)).is_tidy()
 }
 
+test "the foot fits on the page, however long the file's name" {
+  name = each("a", "W").repeat(each(60, 130, 255, 4095))
+  svg = draw([samples.snapback()], :file(name), none)
+  expect page.read(svg).is_tidy() and reader.foot(svg) == "--from {name} --check 564519"
+}
+
 test "the answers can be drawn by themselves" {
   expect reader.pictures(sample_sheet(:answers)) == reader.pictures(sample_sheet(none))[1..]
 }
