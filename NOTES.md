@@ -21,6 +21,7 @@ None.
 - The foot of a seeded sheet gives `--seed` and `--count`, even if they weren't typed, and then `--moves` only if it was. It uses those long names, single spaces and plain numbers. It never gives `--only` or `--out`, so a handout, its answers and the whole sheet have the same foot.
 - The foot of a sheet from a file gives `--from`, with the name as it was typed, and then `--check`. A name that starts with a dash is joined on with `=`. Quotes are a Unix shell's. Spaces in a row are parted by `''`, so that each shows, and a name with a character that can't be printed is written as `$'…'`.
 - The foot is always one line, and shrinks if a long name wouldn't fit.
+- Saving an SVG sheet over the file that it's made from is refused with exit code 2, since its foot could never make it again. `--text` may be saved there.
 - In a file, a comment doesn't part two positions, and may hold any bytes. Elsewhere a tab, a small letter or a byte-order mark is a wrong character. Dots beyond column f or row 5 do no harm.
 - Any stone or mark counts toward the six digits, even one in the wall. The file's name doesn't.
 - `--check` takes a whole number, and anything else is a wrong option. If the file has faults too, they're listed before the message that it has changed.

@@ -48,7 +48,7 @@ fn make_sheet(effort: Effort) -> u8 {
   claim if compose.compose failed _ { result == 1 }
   claim before io.save_or_print(_, _) { compose.compose returned _ or judge.verdicts_on returned _ }
 
-  claim never uses files except [io.save_or_print, io.read]
+  claim never uses files except [io.save_or_print, io.read, io.is_same_file]
   claim never uses Stdout except [io.save_or_print, print_report, cli.read, cli.report]
 
   // The foot has the recipe that the problems on the sheet were made from.
@@ -69,6 +69,14 @@ fn make_sheet(effort: Effort) -> u8 {
 
 fn make_from_file(options: Options, path: Path, name: Str) -> u8 {
   contents = io.read(path) catch e { return io.report(2, "cornered: couldn't read {e}") }
+  if not options.text and options.out is some(out) {
+    // If this can't be told, the save fails too, and says why.
+    is_same = io.is_same_file(path, out.path()) catch _ { false }
+    if is_same {
+      return io.report(2, "cornered: the sheet would replace the positions in {name}")
+    }
+  }
+
   positions = position.read(contents) catch e {
     return io.report(2, match e {
       :no_position => "cornered: {name} has no position"

@@ -350,3 +350,17 @@ test "the foot makes a file's sheet again, whatever the file is called" with sce
     expect first.exit_code == 0 and run_command(reader.foot(first.stdout)) == first
   })
 }
+
+test "a sheet isn't saved over the file that its foot names, though the text may be"
+    with scenarios {
+  with_tool(() => {
+    write_file("club.txt", in_atari)
+    run = run_command("--from club.txt -o {each("club.txt", "./club.txt")}")
+    expect run.exit_code == 2 and run.stderr.contains("would replace the positions")
+    expect read_file("club.txt") == in_atari
+
+    expect run_command("--from club.txt -o missing/club.txt").exit_code == 3
+    expect run_command("--from club.txt --text -o club.txt") == CommandResult {}
+    expect read_file("club.txt") == "# 1. Capture in 1 move\n{in_atari}\n"
+  })
+}
