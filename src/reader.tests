@@ -87,17 +87,17 @@ pub fn pictures(svg: Str) -> List<Picture> {
 }
 
 // What follows a heading such as "3. Capture in 2 moves". `pictures` has the problem or its
-// solution, and `tries` has the one picture under each "Wrong try".
-pub data Section { number: Int, limit: Int, pictures: List<Picture>, tries: List<Picture> }
+// solution, and `tries` has the pictures under each "Wrong try".
+pub data Section { number: Int, limit: Int, pictures: List<Picture>, tries: List<List<Picture>> }
 
 pub fn sections(svg: Str) -> List<Section> {
   parts = svg.split_text(". Capture in ").list()
   List.filled_by(parts.size - 1, at => {
     variations = parts[at + 1].split_text("Wrong try ").list()
-    var tries = List<Picture>()
+    var tries = List<List<Picture>>()
     for index, variation in variations[1..] {
-      expect variation[0] == u8('A') + u8(index) and pictures(variation).size == 1
-      tries.append(pictures(variation))
+      expect variation[0] == u8('A') + u8(index)
+      tries.push(pictures(variation))
     }
 
     Section {

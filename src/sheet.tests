@@ -1,5 +1,7 @@
 import ./compose { Effort }
+import ./judge
 import ./page
+import ./position
 import ./reader
 import ./recipe { Recipe }
 import ./samples
@@ -62,6 +64,31 @@ test "a teacher finds nothing wrong with a sheet from any seed" (seed: Int) {
   recipe = Recipe { seed, count: 1, moves: limit }
   exercises = recipe.exercises(Effort { ..brief, max_batches: 20 })
   expect teacher.check(draw(exercises, :seeded(recipe), none)).limits == [limit]
+}
+
+test "a teacher finds nothing wrong with positions that no seed would give" {
+  set_time_limit(120s)
+
+  // Each has the number of diagrams in its solution, and then in each wrong try.
+  (picture, diagram_counts) = each(
+    ("TT.X XXXX", [1]),
+    ("X.TX XXTX TTTX T.TX XXXX", [4]),
+    (".O.OXX OOXXTX XOOO.X XXXXXX", [1, 4]),
+    ("O.T.OX .XTXOX TTT.OX XXXXXX", [4, 3, 1, 3]),
+    // There are eight empty points.
+    ("...XOX XTXOOX .XOO.X .O..OX XXXXXX", [1, 2, 3, 1, 1, 1, 1, 1]),
+    (".XO.OX .XOOOX TTXX.X TTTT.X XXXXXX", [2, 2, 2, 1]),  // White is safe before a try ends.
+    // White's most natural answer leads to a ko.
+    (".OO.TX O...TX X.XOXX OOOOX XXXXX", [2, 1, 1, 1, 1]),
+  )
+
+  verdicts = judge.verdicts_on(position.read(picture.replace(" ", "\n")))
+  exercises = judge.exercises_if_faultless(verdicts) else panic("the sample has no fault")
+  svg = draw(exercises, :file("club.txt"), none)
+  expect teacher.check(svg, is_seeded: false).limits.size == 1
+
+  answer = reader.sections(svg)[1]
+  expect [answer.pictures.size] + answer.tries.map(diagrams => diagrams.size) == diagram_counts
 }
 
 test "the pupils' part gives nothing away" {

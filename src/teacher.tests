@@ -95,11 +95,27 @@ fn check_solution(game: Game, problem: Picture, diagrams: [Picture], limit: Int)
   steps[0].move
 }
 
+// Once White is safe, the blue covers two or more whole areas that White surrounds. Returns the
+// caption's sentence about them, if there should be one.
+fn check_eyes(game: Game, diagram: Picture) -> List<Text> {
+  if not game.is_safe_forever(diagram.solid) {
+    expect diagram.tinted.is_empty()
+    return []
+  }
+
+  eyes = Set.of(diagram.tinted.map(point => diagram.solid.area_at(point)))
+  expect eyes.size >= 2 and eyes.keys().flat_map(eye => eye).sorted() == diagram.tinted
+  expect diagram.tinted.all(point => diagram.solid.cells[point] != 'O' and game.moves.has(point))
+  ["White lives with {in_words(eyes.size, "eye")}."]
+}
+
+fn numbers_in(diagram: Picture) -> List<Int> { diagram.numbers.map(((number, _)) => number) }
+
 // Returns the wrong move.
-fn check_try(game: Game, problem: Picture, key: Int?, diagram: Picture) -> Int? {
-  last_number = diagram.numbers.map(((number, _)) => number).max() else panic("no stone is tried")
-  steps = steps_of(problem, [diagram], last_number.round_up(2))
-  expect steps.size <= 6 and game.is_safe_forever(diagram.solid)
+fn check_try(game: Game, problem: Picture, key: Int?, diagrams: [Picture]) -> Int? {
+  last_number = diagrams.flat_map(numbers_in).max() else panic("no stone is tried")
+  steps = steps_of(problem, diagrams, last_number.round_up(2))
+  expect steps.size <= 6 and game.is_safe_forever(diagrams[diagrams.size - 1].solid)
 
   // Each white move holds against any black one, and no other would make the eyes sooner.
   for at in 1..steps.size by 2 {
@@ -107,12 +123,14 @@ fn check_try(game: Game, problem: Picture, key: Int?, diagram: Picture) -> Int? 
     expect not game.can_live(steps[at].before, (steps.size - at - 1) / 2)
   }
 
-  // The blue covers two or more whole areas that White surrounds.
-  eyes = Set.of(diagram.tinted.map(point => diagram.solid.area_at(point)))
-  expect eyes.size >= 2 and eyes.keys().flat_map(eye => eye).sorted() == diagram.tinted
-  expect diagram.tinted.all(point => diagram.solid.cells[point] != 'O' and game.moves.has(point))
-  expect diagram.caption
-    == story(problem, key, steps) + ["White lives with {in_words(eyes.size, "eye")}."]
+  // Each caption tells the moves from its diagram's first stone up to the next one's.
+  var untold = story(problem, key, steps)
+  for diagram in diagrams.reversed() {
+    first = numbers_in(diagram).min() else panic("the diagram has no numbered stone")
+    expect diagram.caption == untold.split_off(first - 1) + check_eyes(game, diagram)
+  }
+
+  expect untold.is_empty()
   steps[0].move
 }
 
@@ -132,7 +150,8 @@ fn mirrored(grid: Grid) -> Grid {
 // What a sheet turned out to have, so that a test can tell that it tried the hard cases.
 pub data Findings { limits: List<Int> = [], long_answer_count: Int = 0, pass_count: Int = 0 }
 
-pub fn check(svg: Str) -> Findings {
+// More is asked of a seeded sheet than of one from a file.
+pub fn check(svg: Str, is_seeded: Bool = true) -> Findings {
   expect page.read(svg).is_tidy()
   var findings = Findings {}, seen = Set<Grid>()
   sections = reader.sections(svg)
@@ -143,7 +162,7 @@ pub fn check(svg: Str) -> Findings {
     [problem] = question.pictures else panic("a problem has one picture")
     start = problem.solid
     expect start.is_legal() and problem.numbers.is_empty() and problem.tinted.is_empty()
-    expect problem.marked.size >= 2 and problem.marked == start.white_group_at(problem.marked[0])
+    expect problem.marked == start.white_group_at(problem.marked[0])
     expect answer.limit == question.limit
 
     // A problem isn't made new by a mirror, or by a wall of another shape.
@@ -153,17 +172,23 @@ pub fn check(svg: Str) -> Findings {
 
     game = model.game(start.room(), problem.marked[0])
     key = check_solution(game, problem, answer.pictures, question.limit)
-    tries = answer.tries.map(diagram => check_try(game, problem, key, diagram))
+    tries = answer.tries.map(diagrams => check_try(game, problem, key, diagrams))
 
     // Every other legal stone is tried once, starting with those that leave the fewest liberties.
     var wrong = game.moves.filter(
       move => move is not none and move != key and start.play('X', move) is not none
     )
     wrong.sort_by(move => (start.play('X', move) else start).liberty_count(problem.marked[0]))
-    expect tries.size >= 2 and tries == wrong
+    expect tries == wrong
+    if is_seeded {
+      expect problem.marked.size >= 2 and tries.size >= 2
+      expect answer.tries.all(diagrams => diagrams.size == 1)
+    }
 
     findings.limits.push(question.limit)
-    findings.long_answer_count += answer.tries.count(diagram => diagram.numbers.size > 2)
+    findings.long_answer_count += answer.tries.count(
+      diagrams => diagrams.flat_map(numbers_in).size > 2
+    )
     findings.pass_count += 2 * question.limit
       - 1
       - answer.pictures.sum(diagram => diagram.numbers.size)
