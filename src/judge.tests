@@ -1,5 +1,9 @@
+import random
 import ./model
 import ./position
+import ./referee
+import ./sheet
+import ./teacher
 
 // Reads rows that are parted by spaces.
 fn written(picture: Str) -> Position { position.read(picture.replace(" ", "\n"))[0] }
@@ -78,4 +82,45 @@ test "a ko is no fault if another answer that's as quick avoids it" {
 
   // Seeded sheets have always left such a position out, so they still have to.
   expect Exercise.of(exercise.problem) is none
+}
+
+// Returns the verdict, once the referee has agreed with it and a teacher has checked any sheet.
+fn checked_verdict(picture: Str) -> Verdict {
+  verdict = verdict_on(written(picture), earlier: [])
+  expect (picture, verdict.words()) == (picture, referee.words_on(picture))
+  if verdict is :faultless(exercise) {
+    svg = sheet.draw([exercise], :file("club.txt"), none)
+    expect teacher.check(svg, is_seeded: false).limits == [exercise.problem.limit]
+  }
+
+  verdict
+}
+
+test "the referee agrees with every kind of verdict" {
+  set_time_limit(120s)
+  var rng = random.new(1), kinds = Map<Text, Int>()
+  for _ in 0..4000 {
+    kinds.increment(checked_verdict(referee.random_position(edit rng)).words().first_bytes(8))
+  }
+
+  // Eight letters tell nine faults apart, and a problem from them all.
+  expect kinds.size == 10 and kinds.all((_, count) => count >= 5)
+}
+
+test "the referee agrees about the kos in answers, which are too rare to come by chance" {
+  set_time_limit(120s)
+  (picture, is_fault) = each(
+    ("O.O.X XOOXX .O.X TXXX XX", true),
+    (".O.TX ..XTX .TTTX OXXXX XX", true),
+    ("O..O.X ..OO.X TTXXXX XXX", true),
+    (".OO.TX O...TX X.XOXX OOOOX XXXXX", false),
+  )
+
+  expect (checked_verdict(picture) is :faulty(:ko_in_answer)) == is_fault
+}
+
+test "the referee agrees about any position" (seed: u32) {
+  set_time_limit(120s)
+  var rng = random.new(seed)
+  _ = checked_verdict(referee.random_position(edit rng))
 }

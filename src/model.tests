@@ -36,7 +36,7 @@ pub fn Grid.points(self, cell: u8) -> Points {
   points
 }
 
-fn beside(at: Int) -> List<Int> {
+pub fn beside(at: Int) -> List<Int> {
   var others = List<Int>()
   for (x, y) in [
     (at % 8 - 1, at / 8),
@@ -68,7 +68,7 @@ fn Grid.smothered_group(self, at: Int) -> List<Int> {
 }
 
 // The points that are joined to this one through points that `belongs` accepts, in order.
-fn Grid.joined(self, at: Int, belongs: fn(u8) -> Bool) -> List<Int> {
+pub fn Grid.joined(self, at: Int, belongs: fn(u8) -> Bool) -> List<Int> {
   var found: List<Int> = [at], done = 0
   while done < found.size {
     for next in neighbors[found[done]] {
