@@ -32,7 +32,7 @@ None.
 - The wall is one black group with at least six liberties outside, and every white stone is inside it.
 - The marked stones are one group, of at least two on a seeded sheet. Suicide is illegal.
 - Each wrong try has to let White force two eyes within three white moves. A seeded problem has at least two, each in one diagram. A position with a try that's merely slow, or that ends in a standoff (seki), is left out.
-- A solution shows White's longest resistance. White passes only when no stone, short of taking a ko, would hold out as long.
+- A solution shows White's longest resistance. White passes only when no stone, short of taking a ko then or later, would hold out as long.
 - After a wrong try, White lives by the quickest way, and Black makes that take as long as can be.
 - A position is left out if one of its answers can't be shown without taking a ko. For a teacher's position, each of White's quickest answers is tried. For a seeded one only the most natural is, so that old sheets stay the same.
 - An answer goes on in a new diagram whenever a stone is played on a point that was just cleared. Captured stones are drawn dashed.

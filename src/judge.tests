@@ -124,3 +124,9 @@ test "the referee agrees about any position" (seed: u32) {
   var rng = random.new(seed)
   _ = checked_verdict(referee.random_position(edit rng))
 }
+
+test "White passes in a solution rather than rely on taking a ko later" {
+  picture = each(".TTTTX XTTTTX O.TT.X OOX.OX XXXXXX", ".TXOX .T..X TTTTX XXXXX")
+  expect checked_verdict(picture) is :faultless(exercise)
+    and exercise.solution.turns.any(turn => turn.move is :pass)
+}

@@ -154,6 +154,24 @@ pub fn Game.winning_starts(self, start: Grid, limit: Int) -> List<Int?> {
   @moves.filter(move => limit > 0 and @wins(start, start, move, limit))
 }
 
+fn Grid.play_barring(self, barred: u8, stone: u8, move: Int?) -> Grid? {
+  if stone == barred { @play_without_ko(stone, move) } else { @play(stone, move) }
+}
+
+// Whether this black move forces the capture, if the `barred` side never takes a ko.
+pub fn Game.wins_barring(self, barred: u8, now: Grid, move: Int?, limit: Int) -> Bool {
+  after = now.play_barring(barred, 'X', move) else return false
+  after.cells[@target] != 'O'
+    or limit > 1 and @moves.all(reply => {
+      next = after.play_barring(barred, 'O', reply) else return true
+      @can_win_barring(barred, next, limit - 1)
+    })
+}
+
+pub fn Game.can_win_barring(self, barred: u8, now: Grid, limit: Int) -> Bool {
+  limit > 0 and @moves.any(move => @wins_barring(barred, now, move, limit))
+}
+
 // The points that the black wall shuts off from the rest of the board.
 pub fn Grid.room(self) -> Points {
   outside = @points('.').joined_to(Points.only(63))

@@ -9,24 +9,10 @@ fn name(move: Int?) -> Text {
 
 fn names(moves: [Int?]) -> Text { moves.map(name).sorted().join(" ") }
 
-fn play(now: Grid, stone: u8, move: Int?, barred: u8) -> Grid? {
-  if stone == barred { now.play_without_ko(stone, move) } else { now.play(stone, move) }
-}
-
-// Whether this black move forces the capture, if the `barred` side never takes a ko.
-fn wins(game: Game, now: Grid, move: Int?, limit: Int, barred: u8) -> Bool {
-  after = play(now, 'X', move, barred) else return false
-  after.cells[game.target] != 'O'
-    or limit > 1 and game.moves.all(reply => {
-      next = play(after, 'O', reply, barred) else return true
-      game.moves.any(again => wins(game, next, again, limit - 1, barred))
-    })
-}
-
 // The fewest moves up to five, and every start that captures in them.
 fn quickest(game: Game, start: Grid, barred: u8) -> (Int, List<Int?>)? {
   for limit in 1..=5 {
-    starts = game.moves.filter(move => wins(game, start, move, limit, barred))
+    starts = game.moves.filter(move => game.wins_barring(barred, start, move, limit))
     if not starts.is_empty() { return (limit, starts) }
   }
 

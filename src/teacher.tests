@@ -85,7 +85,7 @@ fn check_solution(game: Game, problem: Picture, diagrams: [Picture], limit: Int)
     if step.move is not none { continue }
     for move in game.moves {
       after = step.before.play_without_ko('O', move) else continue
-      expect move is none or game.can_win(step.before, after, left - 1)
+      expect move is none or game.can_win_barring('O', after, left - 1)
     }
   }
 
