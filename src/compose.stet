@@ -53,7 +53,7 @@ fn mirrored(set: Points) -> Points {
 
 // Whether two exercises set the same problem, even mirrored. To be new, one has to differ from the
 // other where White is shut in. The shape of the wall makes no difference to a pupil.
-spec fn is_repeat(a: Exercise, b: Exercise) -> Bool {
+pub spec fn is_repeat(a: Exercise, b: Exercise) -> Bool {
   opaque
   looks_alike(a.problem, b.problem, false) or looks_alike(a.problem, b.problem, true)
 }

@@ -76,6 +76,8 @@ pub spec fn is_best_play(problem: Problem, turn: Turn) -> Bool {
 // White's most natural answer may lead to a ko that another would avoid. Only `avoids_kos` looks
 // for that other one. Seeded sheets don't, since finding more exercises would change them.
 pub fn Exercise.of(problem: Problem, avoids_kos: Bool = false) -> Exercise? {
+  claim if result is some(exercise) { exercise.problem == problem }
+
   var refutations = List<Line>()
   for at, move in problem.fight.moves {
     invariant every line in refutations {

@@ -68,6 +68,19 @@ fn make_sheet(effort: Effort) -> u8 {
 }
 
 fn make_from_file(options: Options, path: Path, name: Str) -> u8 {
+  // A sheet has the problems that the file was judged to hold, and matches any `--check`.
+  claim before judge.verdicts_on(positions) { position.read returned positions }
+  claim before judge.exercises_if_faultless(verdicts) { judge.verdicts_on returned verdicts }
+  claim before write_sheet(_, exercises, _) {
+    last judge.exercises_if_faultless returned some(found)
+      and found == exercises
+      and (options.check is none or options.check == check_of(exercises))
+  }
+
+  claim never uses files except [write_sheet, io.read, io.is_same_file]
+  claim if judge.exercises_if_faultless returned none { result == 4 }
+  claim if options.report { io.save_or_print never called }
+
   contents = io.read(path) catch e { return io.report(2, "cornered: couldn't read {e}") }
   if not options.text and options.out is some(out) {
     // If this can't be told, the save fails too, and says why.

@@ -254,6 +254,19 @@ pub spec fn Points.has_group(self, group: Points) -> Bool {
   group.is_connected() and group.is_within(self) and @is_cut_around(group)
 }
 
+// If `ends` has some of a group, and no other point of the path, what's joined to it is that group.
+pub proof fn joined_group_is_whole(path: Points, ends: Points, group: Points) {
+  claim if path.has_group(group) and group.overlaps(ends) and path.among(ends).is_within(group) {
+    path.joined_to(ends) == group
+  }
+
+  if path.has_group(group) and group.overlaps(ends) and path.among(ends).is_within(group) {
+    group_is_joined_whole(path, ends, group)
+    nothing_else_is_joined(path, ends, group)
+    same_points_are_equal(path.joined_to(ends), group)
+  }
+}
+
 pub spec fn are_apart(sets: [Points]) -> Bool {
   every j in 0..sets.size {
     every i in 0..j { not sets[i].overlaps(sets[j]) }
@@ -262,7 +275,7 @@ pub spec fn are_apart(sets: [Points]) -> Bool {
 
 // Splits these points into the parts that are joined along the lines.
 pub fn Points.groups(self) -> List<Points> {
-  claim are_apart(result) and every group in result { @has_group(group) }
+  claim are_apart(result) and every group in result { @has_group(group) and group.overlaps(self) }
   claim every point in 0..64 {
     if @has(point) {
       any group in result { group.has(point) }
@@ -273,6 +286,7 @@ pub fn Points.groups(self) -> List<Points> {
   while rest.first() is some(point) {
     invariant rest.is_within(self) and @is_cut_around(rest)
     invariant every group in groups { @has_group(group) and not group.overlaps(rest) }
+    invariant every group in groups { group.overlaps(self) }
     invariant are_apart(groups)
     invariant every at in 0..64 {
       if @has(at) and not rest.has(at) {
@@ -291,6 +305,20 @@ pub fn Points.groups(self) -> List<Points> {
   }
 
   groups
+}
+
+pub proof fn connected_points_are_one_group(set: Points) {
+  require set.is_connected() and not set.is_empty()
+  claim set.groups().size == 1 and set.groups()[0] == set
+
+  spec groups = set.groups()
+  prove set.overlaps(set)
+  prove every group in groups { group == set } by {
+    prove set.overlaps(group)
+    same_points_are_equal(group, set)
+  }
+
+  if groups.size > 1 { prove not groups[0].overlaps(groups[1]) }
 }
 
 pub proof fn counts_grow(set: Points, larger: Points) {

@@ -2,7 +2,10 @@
 import ./board {
   Board, Color, Move, agree, far_side_is_untouched, is_fenced, play_keeps_board_legal,
 }
-import ./points { Point, Points, counts_differ_by_one, counts_grow, neighbors_are_mutual }
+import ./points {
+  Point, Points, counts_differ_by_one, counts_grow, neighbors_are_mutual,
+  connected_points_are_one_group, joined_group_is_whole, same_points_are_equal,
+}
 import ./search { is_in_room }
 
 // A wall has this many liberties outside, which is more than either side has moves to fill.
@@ -25,7 +28,10 @@ pub fn is_secure(room: Points, board: Board) -> Bool {
 
   wall = board.black.minus(room)
   [group] = wall.groups() else return false
+  proof same_points_are_equal(group, wall)
   prove group == wall
+  prove if board.all_breathe() { board.has_wall(wall) }
+  prove if room.neighbors().is_within(room.plus(group)) { is_fenced(wall, room) }
   board.white.is_within(room)
     and room.neighbors().is_within(room.plus(group))
     and board.liberties(group).minus(room).count() >= min_liberties
@@ -38,6 +44,38 @@ pub fn outside_of(board: Board) -> Points { board.empty().joined_to(Points.only(
 pub fn room_in(board: Board) -> Points {
   outside = outside_of(board)
   outside.plus(board.black.joined_to(outside.neighbors())).complement()
+}
+
+// Whether `group` is a black one with six liberties outside, and has every stone that touches it.
+pub spec fn is_safe_wall(board: Board, group: Points) -> Bool {
+  outside = outside_of(board)
+  board.black.has_group(group)
+    and outside.neighbors().minus(board.empty()).is_within(group)
+    and group.neighbors().among(outside).count() >= 6
+}
+
+pub proof fn safe_wall_is_found(board: Board, group: Points) {
+  require board.all_breathe()
+  claim if is_safe_wall(board, group) { is_secure(room_in(board), board) }
+
+  if not is_safe_wall(board, group) { return }
+  spec (outside, room) = (outside_of(board), room_in(board))
+  prove group.neighbors().overlaps(outside)
+  if not outside.neighbors().overlaps(group) { neighbors_are_mutual(outside, group) }
+  joined_group_is_whole(board.black, outside.neighbors(), group)
+  prove room == outside.plus(group).complement()
+  same_points_are_equal(board.black.minus(room), group)
+  prove board.black.minus(room) == group
+  connected_points_are_one_group(board.black.minus(room))
+  prove outside.neighbors().among(board.empty()).is_within(outside)
+  prove every at in 0..64 {
+    if outside.neighbors().has(at) { outside.has(at) or group.has(at) }
+  }
+
+  prove not outside.neighbors().overlaps(room)
+  neighbors_are_mutual(outside, room)
+  prove board.white.is_within(room) and room.neighbors().is_within(room.plus(group))
+  counts_grow(group.neighbors().among(outside), board.liberties(group).minus(room))
 }
 
 // The most liberties that a move can take from the wall outside.
