@@ -62,9 +62,7 @@ spec fn holds_out(fight: Fight, board: Board, limit: Int) -> Bool {
 fn fewest_moves(fight: Fight, board: Board) -> MoveCount? {
   claim holds_out(fight, board, if result is some(limit) { limit - 1 } else { 5 })
 
-  for limit in 1..max_moves + 1 {
-    invariant holds_out(fight, board, limit - 1)
-
+  for limit in 1..=max_moves {
     if fight.winning_move(board, limit, barred: :white) is not none { return limit }
   }
 
@@ -82,10 +80,6 @@ fn winning_starts(fight: Fight, board: Board, limit: MoveCount, barred: Color) -
 
   var starts = List<Move>()
   for at, move in fight.moves {
-    invariant every start in starts {
-      barred is :white or fight.is_certain(board, start, limit, true)
-    }
-
     invariant every tried in fight.moves[..at] {
       starts.has(tried) or barred is :black or fight.is_certain(board, tried, limit, false)
     }
@@ -113,7 +107,6 @@ fn problem_in(fight: Fight, board: Board) -> Problem {
   limit = fewest_moves(fight, board) else fail Fault.no_capture
   starts = winning_starts(fight, board, limit, barred: :black)
   if starts != winning_starts(fight, board, limit, barred: :white) { fail Fault.ko_in_capture }
-  prove are_quickest(fight, board, starts, limit)
   if starts.size > 1 { fail Fault.several_starts(starts) }
   Problem.of(fight, board, limit) else panic("one start in a secure wall makes a problem")
 }

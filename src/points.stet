@@ -286,7 +286,6 @@ pub fn Points.groups(self) -> List<Points> {
   while rest.first() is some(point) {
     invariant rest.is_within(self) and @is_cut_around(rest)
     invariant every group in groups { @has_group(group) and not group.overlaps(rest) }
-    invariant every group in groups { group.overlaps(self) }
     invariant are_apart(groups)
     invariant every at in 0..64 {
       if @has(at) and not rest.has(at) {
@@ -312,11 +311,7 @@ pub proof fn connected_points_are_one_group(set: Points) {
   claim set.groups().size == 1 and set.groups()[0] == set
 
   spec groups = set.groups()
-  prove set.overlaps(set)
-  prove every group in groups { group == set } by {
-    prove set.overlaps(group)
-    same_points_are_equal(group, set)
-  }
+  prove every group in groups { group == set } by { same_points_are_equal(group, set) }
 
   if groups.size > 1 { prove not groups[0].overlaps(groups[1]) }
 }

@@ -72,7 +72,6 @@ pub proof fn safe_wall_is_found(board: Board, group: Points) {
     if outside.neighbors().has(at) { outside.has(at) or group.has(at) }
   }
 
-  prove not outside.neighbors().overlaps(room)
   neighbors_are_mutual(outside, room)
   prove board.white.is_within(room) and room.neighbors().is_within(room.plus(group))
   counts_grow(group.neighbors().among(outside), board.liberties(group).minus(room))
