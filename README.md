@@ -1,6 +1,6 @@
 # Capture the Cornered Stones
 
-Makes an SVG sheet of beginners' go problems. In each, Black captures some marked white stones in a small walled corner, and only one first move works. Problems that sacrifice a stone are favored. Below a fold line are the numbered solutions, and a diagram for every wrong try that shows White making two eyes.
+Makes an SVG sheet of beginners' go problems. In each, Black captures some marked white stones in a small walled corner, and only one first move works. Problems that sacrifice a stone are favored. Below a fold line are the numbered solutions, and a diagram for every wrong try that shows White making two eyes. A teacher can also keep, edit and bring their own problems, as text.
 
 ## Running it
 
@@ -12,7 +12,7 @@ Makes an SVG sheet of beginners' go problems. In each, Black captures some marke
 
 `--moves` counts Black's moves, from 1 to 5. On four cores, six problems take about a second, and ninety take about twenty. Short problems are the slowest to find in bulk: each takes about a third of a second with `--moves 1`, and half a second with `--moves 2`.
 
-The exit code is 1 if it runs out of new problems, 2 for a wrong option, and 3 if the sheet can't be written.
+The exit code is 1 if it runs out of new problems, 2 for a wrong option or a file that can't be used, 3 if the output can't be written, and 4 if a file's positions have a fault or have changed.
 
 ## Making the answers from a handout
 
@@ -26,22 +26,75 @@ Type them as they stand, and add `--only answers`:
 
 A handout and its answers have the same foot. The same options give the same problems and answers in later versions too, unless the sheet was wrong. An older handout gives only its seed, so add `--count` with the number of problems on it, and `--moves` if they're all of one length.
 
+## Keeping, editing and judging problems
+
+    tmp/main --seed 7 --text -o week3.txt                # keep a sheet's problems, and edit the file
+    tmp/main --from week3.txt --report                   # judge them
+    tmp/main --from week3.txt -o sheet.svg               # make the sheet, with all its answers
+
+In the file, delete a problem, move it, or type in one from a book:
+
+    # 1. Capture in 4 moves
+    ...TX
+    TTTTX
+    XXXXX
+
+    # from the club's book
+    ..TX
+    ..TX
+    TTTX
+    XXXX
+
+A position is rows of points from the top left corner: `X` is black, `O` white, `T` marked white and `.` empty. Missing points are empty. Blank lines separate positions. Spaces, carriage returns and lines that start with `#` are ignored. The corner is a1, with b1 to its right.
+
+Each position is set in the fewest moves that force the capture. It needn't have a sacrifice, two marked stones, three empty points or two wrong tries, and a wrong try may take several diagrams. `--from` works with `--only`, `--out` and `--text`, but not with `--seed`, `--count` or `--moves`. `--text` doesn't go with `--only`, and `--report` takes no option but `--from`. For the file above, it prints:
+
+    1. Capture in 4 moves, starting at b1
+    2. several starts: a2 b1 b2
+
+A position gets the first of these faults that applies. The outside is the empty points joined to the rest of the board.
+
+| Fault | Meaning |
+|-|-|
+| `too large` | A stone is beyond column f or row 5. |
+| `a group has no liberty` | It should have been taken off the board. |
+| `mark one whole group` | The marked stones aren't exactly one group. |
+| `unsafe wall` | The stones touching the outside aren't all in one black group, with six or more liberties there. |
+| `too open` | More than eight empty points aren't outside. |
+| `no capture` | Five moves can't force it, even if White never takes a ko. |
+| `depends on a ko` | The fewest moves, or the starts that capture in them, depend on which side never takes one. |
+| `several starts: a2 b1` | These all capture in the fewest moves. |
+| `no escape after a2 b1` | After these wrong tries, White can't force two eyes within three moves, taking no ko. |
+| `depends on a ko` | An answer can't be shown without taking one. |
+| `same as 2` | It repeats that earlier, faultless problem, perhaps mirrored, with other marks or in another wall. |
+
+Without `--report`, the faulty lines go to standard error, and no sheet is made.
+
+The foot of such a sheet ends like `made with --from week3.txt --check 402817`. Type that as it stands, in the same folder, and add `--only answers`. If the problems or their order have changed since, the program says so and writes nothing. Comments and spacing don't count. About one change in a million leaves the six digits the same.
+
 ## What's proved
 
-The problems:
+The problems, whether they're seeded or from a file:
 
 - With both sides passing or playing anywhere inside the wall, one first move forces the capture within the stated number of moves, against any defense. No other stone or pass does, and it can't be done in fewer moves. That stays true whether Black, White, both or neither may retake a ko at once.
 - The answer is the same if both sides may also play outside the wall, starting with no ko to be retaken.
 - The wall can't be captured until more stones have been played outside it than the problem has black moves. So White can't do it in time, unless Black helps by filling the wall's own liberties.
 - The stones to capture are one whole white group, and a move takes all of them or none.
 - No position is on a sheet twice, even mirrored or inside a wall of another shape. If the problems run out, the exit code is 1, and no sheet is printed or saved.
-- Nothing chooses a sheet's problems but the seed, count and length that are handed to its foot. Writing those out as options is only tested.
+- Nothing chooses a seeded sheet's problems but the seed, count and length that are handed to its foot. Writing those out as options is only tested.
 
 The answers:
 
 - A solution starts with the winning move, and captures on the last move allowed. Each black move in it still forces the capture in time, and each white one makes Black use all the moves that are left.
 - Every other legal first stone inside the wall has a line that starts with it. That line ends when White has two eyes, within three white moves, and no run of black moves can then capture the stones.
 - After each white move in such a line, Black can't force the capture in any number of moves, inside the wall or outside it, whoever may retake a ko.
+
+A teacher's file:
+
+- A sheet has just the positions that were read, in order, with their stones and marks. Nothing is saved or drawn if one has a fault, or if `--check` isn't their number.
+- When `a group has no liberty`, `mark one whole group`, `unsafe wall` or `too open` is found, it's true of the position.
+- So are `no capture` and `several starts`, for play inside the wall under any ko rule. The starts that are listed are all that capture in the fewest moves.
+- `same as` names the first faultless problem that the position repeats.
 
 The rules of go:
 
@@ -53,6 +106,7 @@ The rules of go:
 - They're about the positions and lines that the sheet is drawn from. The drawing is only tested.
 - The board is the 8 points by 8 nearest the corner, so "outside the wall" means the rest of those.
 - When two problems are compared, finding the black stones and empty pockets that belong to the wall is only tested.
+- Reading and writing a file's text is only tested, and with it `too large`. So are `no escape`, both kinds of `depends on a ko`, which fault comes first, and the way from a fault that's found to its line in the report.
 - They say that a problem that's kept is right. That any are found, and that good ones aren't left out, is only tested.
 
 No rule rests on a check that stops the program at run time.
@@ -64,16 +118,18 @@ src/teacher.tests reads whole sheets back from the SVG, and solves them again wi
 - That the pictures show the right stones, numbers, triangles and blue eyes, and that the captions are true.
 - That everything is on the page, and no diagram or line of words covers another. The width of words is estimated.
 - That the problems, as they are drawn, all differ inside their walls.
-- That each problem has at least two wrong tries, each shown once, in one diagram and in the right order.
-- That White answers a wrong try by the quickest way, and passes in a solution only when no stone would do.
+- That each wrong try is shown once, in the right order, and that a seeded problem has at least two, each in one diagram.
+- That White answers a wrong try by the quickest way, and passes in a solution only when no stone would do without a ko.
+
+src/referee.tests judges positions by that model, from the list of faults above. Thousands of random ones get the same verdict from both, and the sheet of each faultless one is read back and checked.
 
 That the same options keep giving the same problems and answers is tested on samples of every length. Neither check looks at the drawing:
 
 - test/same_problems.stet makes thirteen sheets again, and compares their positions and moves with test/same_problems.txt.
 - src/compose.tests has checksums of the exercises that 200,000 corners give at each length, in order of rank, and of long sheets from a short search. It also fixes the size and number of the batches.
 
-Other tests cover the size of the room, the preference for sacrifices, the fold line and the options, and that the foot of a handout makes it again, with its answers.
+Other tests cover the size of the room, the preference for sacrifices, the fold line and the options, and that the foot of a handout makes it again, with its answers. They also check that a sheet that's saved as text comes back the same but for its foot, that a shell reads an odd file name back from the foot, and that the six digits of some sample files never change.
 
 ## The code
 
-In src/, `points` and `board` have the rules of go, and `search` and `life` read ahead for Black and for White. `wall` says when a wall is secure, and `outside` proves that play beyond one changes nothing. `problem`, `line` and `exercise` turn a position into a problem with answers. `corner` makes random positions, and `compose` chooses among them, as the options in a `recipe` ask. `picture`, `captions` and `sheet` draw the result. src/proofs/ has the longer lemmas of `board` and `life`.
+In src/, `points` and `board` have the rules of go, and `search` and `life` read ahead for Black and for White. `wall` says when a wall is secure, and `outside` proves that play beyond one changes nothing. `problem`, `line` and `exercise` turn a position into a problem with answers. `corner` makes random positions, and `compose` chooses among them, as the options in a `recipe` ask. `position` reads and writes positions as text, and `judge` turns a teacher's into exercises, or finds a `fault`. `picture`, `captions` and `sheet` draw the result, with its `source` at the foot. src/proofs/ has the longer lemmas of `board` and `life`.
