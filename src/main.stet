@@ -51,9 +51,14 @@ fn make_sheet(effort: Effort) -> u8 {
   claim never uses files except [io.save_or_print, io.read, io.is_same_file]
   claim never uses Stdout except [io.save_or_print, print_report, cli.read, cli.report]
 
-  // The foot has the recipe that the problems on the sheet were made from.
+  // The foot has the recipe that the problems on the sheet were made from, or else they're a
+  // file's.
   claim before sheet.draw(drawn, foot, _) {
-    if foot is :seeded(recipe) { Recipe.exercises(recipe, _) returned drawn }
+    if foot is :seeded(recipe) {
+      Recipe.exercises(recipe, _) returned drawn
+    } else {
+      last judge.exercises_if_faultless returned some(found) and found == drawn
+    }
   }
 
   options = cli.read<Options>("cornered") catch e { return cli.report(e) }
