@@ -10,18 +10,25 @@ None.
 4. No answer depends on who may retake a ko.
 5. Whichever wrong stone a pupil tries inside the wall, the sheet shows an answer that really saves White.
 6. White can't capture the wall in the moves that a problem lasts.
-7. The options at the foot of any sheet, typed as they stand, make the same problems in the same order, with the answers that belong to them. If a file's problems have changed since, they make nothing.
+7. The options at the foot of any sheet, typed as they stand, make the same problems in the same order, with the answers that belong to them. If a file has changed since, so that the sheet's problems would differ, they make nothing.
 8. The same options give the same problems and answers in later versions, unless the sheet was wrong. That's worth more than speed on long sheets.
 9. Every rule about a sheet's answers and diagrams holds for a teacher's positions too. One that would break any is never drawn.
 10. A fault that's reported is true of that position.
 11. Any sheet, saved by `--text` and made again by `--from`, is the same but for its foot.
 12. The six digits of `--check` depend only on the problems and their order, and stay the same in later versions.
+13. No problem on a sheet repeats one in the file to avoid, even mirrored, with other marks or in another wall.
+14. A seeded problem that isn't used stays in its place, with the same answers. A used one gives its place to a new one of the same length.
 
 ## Other rules
 - The foot of a seeded sheet gives `--seed` and `--count`, even if they weren't typed, and then `--moves` only if it was. It uses those long names, single spaces and plain numbers. It never gives `--only` or `--out`, so a handout, its answers and the whole sheet have the same foot.
 - The foot of a sheet from a file gives `--from`, with the name as it was typed, and then `--check`. A name that starts with a dash is joined on with `=`. Quotes are a Unix shell's. Spaces in a row are parted by `''`, so that each shows, and a name with a character that can't be printed is written as `$'…'`.
+- The foot of a sheet made with `--avoid` gives that name too, in the same way, and ends with `--check`, even if it's seeded or nothing was used. The six digits are those of the problems on the sheet, so a change to a file that leaves those the same doesn't count.
 - The foot is always one line, and shrinks if a long name wouldn't fit.
 - Saving an SVG sheet over the file that it's made from is refused with exit code 2, since its foot could never make it again. `--text` may be saved there.
+- Saving anything over the file to avoid is refused with exit code 2, even `--text`, since the club's record would be lost.
+- The file to avoid is read after the `--from` file has been judged, and only if that has no fault. Its positions are numbered as they stand, counting any repeats.
+- If no problem is left, or no replacement is found, the exit code is 1 even with `--check`.
+- A replacement is chosen as any seeded problem is, so it favors a sacrifice, and then a solution that differs from the sheet's others and from the one that it replaces.
 - In a file, a comment doesn't part two positions, and may hold any bytes. Elsewhere a tab, a small letter or a byte-order mark is a wrong character. Dots beyond column f or row 5 do no harm.
 - Any stone or mark counts toward the six digits, even one in the wall. The file's name doesn't.
 - `--check` takes a whole number, and anything else is a wrong option. If the file has faults too, they're listed before the message that it has changed.
@@ -38,6 +45,6 @@ None.
 - An answer goes on in a new diagram whenever a stone is played on a point that was just cleared. Captured stones are drawn dashed.
 - Where a seeded position would be left out, a teacher's has a fault, and no sheet is made from its file.
 - Wrong tries that leave the marked stones the fewest liberties come first.
-- A sacrifice is a stone that Black plays in the solution and White then takes. A seeded problem of two or more moves lacks one only if two million random corners held no new problem with one.
+- A sacrifice is a stone that Black plays in the solution and White then takes. A seeded problem of two or more moves lacks one only if two million random corners held no new problem with one. A used problem isn't new.
 - A sacrifice counts for more than variety, so two problems on a sheet may have the same solution.
 - No position appears twice on a sheet, even mirrored. Two are the same if they differ only in which stones are marked, or in the shape of the wall, which includes any black stones joined to it and any empty pockets in it. If no new one can be found, the program fails and writes nothing.
