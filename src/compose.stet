@@ -7,6 +7,7 @@ import ./points { Points, column_of, point_at, row_of, same_points_are_equal }
 import ./problem { MoveCount, Problem }
 
 pub data RanOut { made: Int }
+pub data NoReplacement { number: Int }
 
 // How many random corners to try for each exercise, before settling for the best or giving up.
 pub data Effort { corners_per_batch: Size, max_batches: Size }
@@ -89,6 +90,13 @@ pub fn is_same_position(a: Exercise, b: Exercise) -> Bool {
     or is_alike(a.problem, b.problem, is_mirrored: true)
 }
 
+// Whether the club has had this problem already.
+pub fn is_used(exercise: Exercise, used: [Exercise]) -> Bool {
+  claim result == any other in used { is_repeat(exercise, other) }
+
+  used.any(other => is_same_position(exercise, other))
+}
+
 // Whether two solutions are played on the same points, so that one would give the other away.
 fn is_same_idea(a: Exercise, b: Exercise) -> Bool {
   ours = a.solution.turns.map(turn => turn.placed())
@@ -110,7 +118,13 @@ fn rank(exercise: Exercise, chosen: [Exercise]) -> Rank {
 }
 
 // Searches batches of corners until one has a new sacrifice, and returns the best that it saw.
-fn next_exercise(edit rng: Rng, effort: Effort, limit: MoveCount, chosen: [Exercise]) -> Exercise? {
+fn next_exercise(
+  edit rng: Rng,
+  effort: Effort,
+  limit: MoveCount,
+  chosen: [Exercise],
+  used: [Exercise] = [],
+) -> Exercise? {
   claim if result is some(found) {
     every other in chosen { not is_repeat(found, other) }
   }
@@ -123,6 +137,7 @@ fn next_exercise(edit rng: Rng, effort: Effort, limit: MoveCount, chosen: [Exerc
       found = attempt else continue
       if chosen.any(other => is_same_position(found, other)) { continue }
       if best is some(rival) and rank(found, chosen) <= rank(rival, chosen) { continue }
+      if is_used(found, used) { continue }  // This comes last, since years of sheets may be used.
       best = found
     }
 
@@ -151,6 +166,26 @@ pub fn compose(
   for made in 0..count {
     exercise = next_exercise(edit rng, effort, limit_of(made), chosen) else fail RanOut { made }
     chosen.push(exercise)
+  }
+
+  chosen
+}
+
+// Gives each used problem's place to a new one of the same length, and leaves the others alone.
+pub fn replace_used(
+  seed: Int,
+  exercises: [Exercise],
+  effort: Effort,
+  used: [Exercise],
+) -> List<Exercise> {
+  var chosen = copy exercises
+  for at, exercise in exercises {
+    if not is_used(exercise, used) { continue }
+
+    // Stream 0 chose the sheet itself.
+    var rng = random.stream(seed, at + 1)
+    chosen[at] = next_exercise(edit rng, effort, exercise.problem.limit, chosen, used)
+      else fail NoReplacement { number: at + 1 }
   }
 
   chosen

@@ -115,6 +115,48 @@ test "a sacrifice outranks everything else" {
   expect rank(sacrifice, chosen: [sacrifice]) > rank(plain, chosen: [sacrifice])
 }
 
+const short_search = Effort { corners_per_batch: 2000, max_batches: 20 }
+
+test "just the used problems are replaced, by new ones of the same length" (
+  seed: Int,
+  are_used: [Bool; 4],
+) {
+  set_time_limit(120s)
+  plain = compose(seed, 4, short_search, index => [2, 4, 4, 5][index])
+  var used = List<Exercise>()
+  for at, exercise in plain {
+    if are_used[at] { used.push(exercise) }
+  }
+
+  // The second time, the first replacements are used too, though the search meets them again.
+  for _ in 0..2 {
+    made = replace_used(seed, plain, short_search, used)
+    expect made.map(exercise => exercise.problem.limit) == [2, 4, 4, 5]
+    for at, exercise in made {
+      expect (exercise == plain[at]) == not are_used[at]
+      expect not used.any(other => is_same_position(exercise, other))
+      expect made.count(other => is_same_position(exercise, other)) == 1
+    }
+
+    used.extend(made.filter(exercise => not plain.has(exercise)))
+  }
+}
+
+test "a replacement isn't a problem from further down the sheet" {
+  first = samples.exercise(samples.three_in_a_row, 4)
+  replacement = replace_used(1, [first], short_search, used: [first])[0]
+  made = replace_used(1, [first, replacement], short_search, used: [first])
+  expect made[1] == replacement and not is_same_position(made[0], replacement)
+}
+
+test "a used problem isn't kept for want of a replacement" {
+  sheet = [samples.snapback(), samples.exercise(samples.three_in_a_row, 4)]
+  mirror = samples.exercise(".OX .OX .OX OOX XXX", 4)
+  hopeless = Effort { corners_per_batch: 1, max_batches: 1 }
+  expect replace_used(1, sheet, hopeless, used: [mirror]) fails NoReplacement { number: 2 }
+  expect replace_used(1, sheet, hopeless, used: []) == sheet
+}
+
 // The same options have to give the same problems in later versions. test/same_problems.txt has
 // whole sheets, but a sheet keeps few of the corners that it tries, so it can miss an edit that
 // only changes other seeds' sheets. The tests below fix each part of the choice. If one fails,
@@ -177,4 +219,11 @@ test "a long sheet is chosen as ever, even when it has to repeat an idea" {
 
   // Five-move solutions are too varied to come twice, even among 150.
   expect exercises.any(a => exercises.count(b => is_same_idea(a, b)) > 1) == (limit < 5)
+}
+
+test "used problems are replaced as ever" {
+  set_time_limit(120s)
+  plain = compose(1, 15, short_search, index => index % 5 + 1)
+  used = compose(2, 40, short_search, index => index % 5 + 1) + plain[3..13]
+  expect checksum(replace_used(1, plain, short_search, used)) == 4119422526
 }
