@@ -167,6 +167,11 @@ pub fn verdicts_on(positions: [Position]) -> List<Verdict> {
   verdicts
 }
 
+// Judges each position by itself, so that a repeat is no fault.
+pub fn separate_verdicts_on(positions: [Position]) -> List<Verdict> {
+  positions.map(position => verdict_on(position, earlier: []))
+}
+
 pub fn exercises_if_faultless(verdicts: [Verdict]) -> List<Exercise>? {
   claim (result is none) == any verdict in verdicts { verdict is :faulty(_) }
   claim if result is some(exercises) {

@@ -76,6 +76,16 @@ test "only a faultless problem is repeated, and any other fault comes first" {
   ]
 }
 
+test "a repeat is no fault when positions are judged separately, but all else is" {
+  pictures = [".TX TTX XXX", ".TX.X TTXXX XXX", ".TX TTX XXX"]
+  expect separate_verdicts_on(pictures.map(picture => written(picture))).map(found => found.words())
+    == [
+      "Capture in 1 move, starting at a1",
+      "no escape after d1",
+      "Capture in 1 move, starting at a1",
+    ]
+}
+
 test "a ko is no fault if another answer that's as quick avoids it" {
   exercise = exercise_in(written(".OO.TX O...TX X.XOXX OOOOX XXXXX"))
   expect exercise.refutations.any(line => line.turns.size == 6)
