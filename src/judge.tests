@@ -99,7 +99,7 @@ fn checked_verdict(picture: Str) -> Verdict {
   verdict = verdict_on(written(picture), earlier: [])
   expect (picture, verdict.words()) == (picture, referee.words_on(picture))
   if verdict is :faultless(exercise) {
-    svg = sheet.draw([exercise], :file("club.txt"), none)
+    svg = sheet.draw([exercise], :file("club.txt", none), none)
     expect teacher.check(svg, is_seeded: false).limits == [exercise.problem.limit]
   }
 

@@ -54,7 +54,7 @@ fn make_sheet(effort: Effort) -> u8 {
   // The foot has the recipe that the problems on the sheet were made from, or else they're a
   // file's.
   claim before sheet.draw(drawn, foot, _) {
-    if foot is :seeded(recipe) {
+    if foot is :seeded(recipe, _) {
       Recipe.exercises(recipe, _) returned drawn
     } else {
       last judge.exercises_if_faultless returned some(found) and found == drawn
@@ -69,7 +69,7 @@ fn make_sheet(effort: Effort) -> u8 {
     return io.report(1, "cornered: ran out of new problems after {e.made}, so ask for fewer")
   }
 
-  write_sheet(options, exercises, :seeded(recipe))
+  write_sheet(options, exercises, :seeded(recipe, none))
 }
 
 fn make_from_file(options: Options, path: Path, name: Str) -> u8 {
@@ -116,7 +116,7 @@ fn make_from_file(options: Options, path: Path, name: Str) -> u8 {
     return io.report(4, "cornered: the problems in {name} have changed since that sheet was made")
   }
 
-  write_sheet(options, exercises else return 4, :file(name))
+  write_sheet(options, exercises else return 4, :file(name, none))
 }
 
 fn print_report(verdicts: [Verdict]) -> u8 {

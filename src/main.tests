@@ -96,7 +96,7 @@ test "any sheet is made again by its foot" (seed: Int?, count: FewProblems, move
 
 test "the command draws what its recipe gives at full effort" with scenarios {
   recipe = Recipe { seed: -5, count: 2, moves: 3 }
-  expected = sheet.draw(recipe.exercises(compose.full_effort), :seeded(recipe), none)
+  expected = sheet.draw(recipe.exercises(compose.full_effort), :seeded(recipe, none), none)
   with_tool(() => {
     expect run_command("--seed -5 --count 2 --moves 3").stdout == expected
   })

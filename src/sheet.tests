@@ -8,7 +8,11 @@ import ./samples
 import ./teacher
 
 fn sample_sheet(only: Part?) -> Text {
-  draw([samples.exercise(samples.three_in_a_row, 4)], :seeded(Recipe { seed: 7, count: 1 }), only)
+  draw(
+    [samples.exercise(samples.three_in_a_row, 4)],
+    :seeded(Recipe { seed: 7, count: 1 }, none),
+    only,
+  )
 }
 
 test "a sheet has the problem, its solution and each wrong try" {
@@ -23,7 +27,7 @@ test "a sheet has the problem, its solution and each wrong try" {
 
 test "every picture has triangles on the stones to capture, and on no others" {
   pictures =
-    reader.pictures(draw([samples.snapback()], :seeded(Recipe { seed: 7, count: 1 }), none))
+    reader.pictures(draw([samples.snapback()], :seeded(Recipe { seed: 7, count: 1 }, none), none))
   expect pictures[0].solid.points('O').count() == 11
   for found in pictures { expect found.marked == [24, 25] }
 }
@@ -41,7 +45,7 @@ test "a teacher finds nothing wrong with a long sheet of any length of problem" 
   set_time_limit(120s)
   limit = each(1..=5)
   recipe = Recipe { seed: 1, count: 12, moves: limit }
-  findings = teacher.check(draw(recipe.exercises(brief), :seeded(recipe), none))
+  findings = teacher.check(draw(recipe.exercises(brief), :seeded(recipe, none), none))
   expect findings.limits == List.filled(12, limit)
 
   // The longest problems are the likeliest to have passes, and answers of several white moves.
@@ -55,7 +59,7 @@ test "a problem doesn't come twice with another wall around it" {
 
   // Each of these seeds finds a problem inside two different walls, and with 2 it's mirrored too.
   recipe = Recipe { seed: each(2, 5), count: 24, moves: 3 }
-  expect teacher.check(draw(recipe.exercises(brief), :seeded(recipe), none)).limits.size == 24
+  expect teacher.check(draw(recipe.exercises(brief), :seeded(recipe, none), none)).limits.size == 24
 }
 
 test "a teacher finds nothing wrong with a sheet from any seed" (seed: Int) {
@@ -63,7 +67,7 @@ test "a teacher finds nothing wrong with a sheet from any seed" (seed: Int) {
   limit = seed.floor_mod(5) + 1
   recipe = Recipe { seed, count: 1, moves: limit }
   exercises = recipe.exercises(Effort { ..brief, max_batches: 20 })
-  expect teacher.check(draw(exercises, :seeded(recipe), none)).limits == [limit]
+  expect teacher.check(draw(exercises, :seeded(recipe, none), none)).limits == [limit]
 }
 
 test "a teacher finds nothing wrong with positions that no seed would give" {
@@ -84,7 +88,7 @@ test "a teacher finds nothing wrong with positions that no seed would give" {
 
   verdicts = judge.verdicts_on(position.read(picture.replace(" ", "\n")))
   exercises = judge.exercises_if_faultless(verdicts) else panic("the sample has no fault")
-  svg = draw(exercises, :file("club.txt"), none)
+  svg = draw(exercises, :file("club.txt", none), none)
   expect teacher.check(svg, is_seeded: false).limits.size == 1
 
   answer = reader.sections(svg)[1]
@@ -111,19 +115,19 @@ test "a fold line parts the problems from the answers, only when there are both"
 test "each part shows the exercises as they were given, and in that order" {
   recipe = Recipe { seed: 1, count: 6 }
   exercises = recipe.exercises(brief).reversed()
-  sections = reader.sections(draw(exercises, :seeded(recipe), each(Part.all)))
+  sections = reader.sections(draw(exercises, :seeded(recipe, none), each(Part.all)))
   expect sections.map(section => section.pictures[0].start().board())
     == exercises.map(exercise => exercise.problem.board)
 }
 
 test "the longest foot fits on the page" {
   recipe = Recipe { seed: Int.min_value(), count: Int.max_value(), moves: 5 }
-  expect page.read(draw([samples.snapback()], :seeded(recipe), none)).is_tidy()
+  expect page.read(draw([samples.snapback()], :seeded(recipe, none), none)).is_tidy()
 }
 
 test "the foot fits on the page, however long the file's name" {
   name = each("a", "W").repeat(each(60, 130, 255, 4095))
-  svg = draw([samples.snapback()], :file(name), none)
+  svg = draw([samples.snapback()], :file(name, none), none)
   expect page.read(svg).is_tidy() and reader.foot(svg) == "--from {name} --check 564519"
 }
 

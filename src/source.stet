@@ -7,7 +7,8 @@ import ./exercise { Exercise }
 import ./position { Position }
 import ./recipe { Recipe }
 
-pub type Source = seeded(Recipe) | file(name: Text)
+// `avoided` is the name of any file of used problems.
+pub type Source = seeded(Recipe, avoided: Text?) | file(name: Text, avoided: Text?)
 
 // Tells a file's problems from any others that it may hold later. Printed handouts carry this
 // number, so the way that it's worked out can never change.
@@ -48,14 +49,24 @@ fn shell_word(name: Str) -> Text {
   word
 }
 
+fn file_option(option: Str, name: Str) -> Text {
+  // After a space, a name that starts with a dash would be taken for an option.
+  joint = if name.starts_with("-") { "=" } else { " " }
+  "{option}{joint}{shell_word(name)}"
+}
+
 // The options that make these exercises again, as a teacher would type them.
 pub fn Source.options(self, exercises: [Exercise]) -> Text {
-  match self {
-    :seeded(recipe) => recipe.options()
-    :file(name) => {
-      // After a space, a name that starts with a dash would be taken for an option.
-      joint = if name.starts_with("-") { "=" } else { " " }
-      "--from{joint}{shell_word(name)} --check {check_of(exercises).zero_pad(6)}"
-    }
+  var options = match self {
+    :seeded(recipe, _) => recipe.options()
+    :file(name, _) => file_option("--from", name)
   }
+
+  if self is :seeded(_, some(name)) | :file(_, some(name)) {
+    options.add(" {file_option("--avoid", name)}")
+  }
+
+  // Any file may change, and one of used problems does each week.
+  if self is not :seeded(_, none) { options.add(" --check {check_of(exercises).zero_pad(6)}") }
+  options
 }

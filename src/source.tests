@@ -1,6 +1,6 @@
 import ./samples
 
-fn foot_for(name: Str) -> Text { Source.file(name).options([samples.snapback()]) }
+fn foot_for(name: Str) -> Text { Source.file(name, none).options([samples.snapback()]) }
 
 // If these change, every handout that was printed from a file is refused. They were worked out by
 // another program.
@@ -9,7 +9,7 @@ test "the six digits are as ever, and follow the stones and the order" {
   short = samples.exercise("OO.X XXXX", 1)
   expect check_of([long]) == 734174 and check_of([samples.snapback()]) == 564519
   expect check_of([short, long]) == 819565
-  expect Source.file("a").options([long, short]) == "--from a --check 019122"
+  expect Source.file("a", none).options([long, short]) == "--from a --check 019122"
   expect check_of([samples.exercise(".OX .OX .OX OOX XXX", 4)]) == 324442
   expect check_of([samples.exercise("...OX OOOOX XXXXX XXX", 4)]) == 164102
 }
@@ -23,4 +23,18 @@ test foot_for {
   "-x.txt"               => "--from=-x.txt --check 564519"
   "a   b"                => "--from 'a '' '' b' --check 564519"
   "a\t'b"                => `--from $'a\011\047b' --check 564519`
+}
+
+test "a file to avoid is named, and brings the six digits even to a seeded sheet" {
+  recipe = Recipe { seed: 7, count: 1, moves: 2 }
+  (source, foot) = each(
+    (Source.seeded(recipe, none), "--seed 7 --count 1 --moves 2"),
+    (
+      Source.seeded(recipe, "used.txt"),
+      "--seed 7 --count 1 --moves 2 --avoid used.txt --check 564519",
+    ),
+    (Source.file("a b", "-c d"), "--from 'a b' --avoid='-c d' --check 564519"),
+  )
+
+  expect source.options([samples.snapback()]) == foot
 }
