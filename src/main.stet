@@ -4,7 +4,7 @@ import io
 import ./compose { Effort }
 import ./exercise { Exercise }
 import ./judge { Verdict }
-import ./position
+import ./position { Position }
 import ./problem { MoveCount }
 import ./recipe { ProblemCount, Recipe }
 import ./sheet
@@ -62,7 +62,7 @@ fn make_sheet(effort: Effort) -> u8 {
   }
 
   options = cli.read<Options>("cornered") catch e { return cli.report(e) }
-  if options.from is some(file) { return make_from_file(options, file.path(), file.text()) }
+  if options.from is some(file) { return make_from_file(options, file) }
 
   recipe = options.recipe()
   exercises = recipe.exercises(effort) catch e {
@@ -72,7 +72,7 @@ fn make_sheet(effort: Effort) -> u8 {
   write_sheet(options, exercises, :seeded(recipe, none))
 }
 
-fn make_from_file(options: Options, path: Path, name: Str) -> u8 {
+fn make_from_file(options: Options, file: cli.File) -> u8 {
   // A sheet has the problems that the file was judged to hold, and matches any `--check`.
   claim before judge.verdicts_on(positions) { position.read returned positions }
   claim before judge.exercises_if_faultless(verdicts) { judge.verdicts_on returned verdicts }
@@ -86,29 +86,17 @@ fn make_from_file(options: Options, path: Path, name: Str) -> u8 {
   claim if judge.exercises_if_faultless returned none { result == 4 }
   claim if options.report { io.save_or_print never called }
 
-  contents = io.read(path) catch e { return io.report(2, "cornered: couldn't read {e}") }
-  if not options.text and options.out is some(out) {
-    // If this can't be told, the save fails too, and says why.
-    is_same = io.is_same_file(path, out.path()) catch _ { false }
-    if is_same {
-      return io.report(2, "cornered: the sheet would replace the positions in {name}")
-    }
+  positions = read_positions(file, if options.text { none } else { options.out }) catch e {
+    return e.exit_code
   }
 
-  positions = position.read(contents) catch e {
-    return io.report(2, match e {
-      :no_position => "cornered: {name} has no position"
-      :wrong_character(number) =>
-        "cornered: line {number} of {name} has a character other than X, O, T or a dot"
-    })
-  }
+  name = file.text()
+  if positions.is_empty() { return io.report(2, "cornered: {name} has no position") }
 
   verdicts = judge.verdicts_on(positions)
   if options.report { return print_report(verdicts) }
 
-  for index, verdict in verdicts {
-    if verdict is :faulty(_) { io.print_error(verdict.line(index)) }
-  }
+  print_faults(verdicts)
 
   // A file with a fault has no six digits, so it isn't the one that a foot was printed from.
   exercises = judge.exercises_if_faultless(verdicts)
@@ -117,6 +105,39 @@ fn make_from_file(options: Options, path: Path, name: Str) -> u8 {
   }
 
   write_sheet(options, exercises else return 4, :file(name, none))
+}
+
+// A failure that the user has been told of.
+data Reported { exit_code: u8 }
+
+fn reported(exit_code: u8, reason: LogLine) -> Reported {
+  Reported { exit_code: io.report(exit_code, reason) }
+}
+
+// Refuses a file that `out` would replace.
+fn read_positions(file: cli.File, out: cli.File?) -> List<Position> {
+  name = file.text()
+  contents = io.read(file.path()) catch e { fail reported(2, "cornered: couldn't read {e}") }
+  if out is some(saved) {
+    // If this can't be told, the save fails too, and says why.
+    is_same = io.is_same_file(file.path(), saved.path()) catch _ { false }
+    if is_same {
+      fail reported(2, "cornered: the sheet would replace the positions in {name}")
+    }
+  }
+
+  position.read(contents) catch e {
+    fail reported(
+      2,
+      "cornered: line {e.line_number} of {name} has a character other than X, O, T or a dot",
+    )
+  }
+}
+
+fn print_faults(verdicts: [Verdict]) {
+  for index, verdict in verdicts {
+    if verdict is :faulty(_) { io.print_error(verdict.line(index)) }
+  }
 }
 
 fn print_report(verdicts: [Verdict]) -> u8 {

@@ -51,7 +51,7 @@ pub fn write(exercises: [Exercise]) -> Text {
   text
 }
 
-pub type ReadError = no_position | wrong_character(line_number: Int)
+pub data WrongCharacter { line_number: Int }
 
 fn Position.put(edit self, column: Size, row: Size, symbol: u8) {
   if symbol == '.' { return }
@@ -82,13 +82,12 @@ pub fn read(file: [u8]) -> List<Position> {
 
     if row == 0 { positions.push(Position {}) }
     for column, symbol in symbols {
-      if symbol is not 'X' | 'O' | 'T' | '.' { fail ReadError.wrong_character(index + 1) }
+      if symbol is not 'X' | 'O' | 'T' | '.' { fail WrongCharacter { line_number: index + 1 } }
       positions[positions.size - 1].put(column, row, symbol)
     }
 
     row += 1
   }
 
-  if positions.is_empty() { fail ReadError.no_position }
   positions
 }

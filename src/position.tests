@@ -54,16 +54,16 @@ test "a position is too large if it has a stone beyond column f or row 5" {
   expect position.is_too_large == (column > 5 or row > 4)
 }
 
-test "a file needs a position" {
-  expect read(each("", " \r\n\n", "# TT.X\n# XXXX\n")) fails :no_position
-}
+test "a file may have no position" { expect read(each("", " \r\n\n", "# TT.X\n# XXXX\n")) == [] }
 
 test "the first line with any other character is named" {
   wrong = each("x", "\t", "#", "0", "é", "\u{feff}")
-  expect read("# one\r\nTT.X\n\n.........{wrong}\nW") fails :wrong_character(4)
+  expect read("# one\r\nTT.X\n\n.........{wrong}\nW") fails WrongCharacter { line_number: 4 }
 }
 
 test "any bytes are read or refused" (file: List<u8>) {
   positions = read(file) catch _ { return }
-  expect not positions.is_empty()
+  expect positions.is_empty() == file.split('\n').all(line => {
+    line.first_where(symbol => symbol is not ' ' | '\r') is none | some('#')
+  })
 }
