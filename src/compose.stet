@@ -190,3 +190,8 @@ pub fn replace_used(
 
   chosen
 }
+
+// A teacher's used problems are just left out.
+pub fn without_used(exercises: [Exercise], used: [Exercise]) -> List<Exercise> {
+  exercises.filter(exercise => not is_used(exercise, used))
+}

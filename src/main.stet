@@ -1,7 +1,7 @@
 // The command, which prints or saves a sheet of go problems.
 import cli
 import io
-import ./compose { Effort }
+import ./compose { Effort, NoReplacement, RanOut }
 import ./exercise { Exercise }
 import ./judge { Verdict }
 import ./position { Position }
@@ -16,16 +16,18 @@ data Options {
   moves: MoveCount?,     // Black's moves in each problem, or else they rise from 2 to 4
   seed: Int?,            // the same seed gives the same problems, or else they're new
   from: cli.File?,       // take the problems from this file of positions
-  check: Int?,           // stop if those have changed since a foot gave this number
   report: Bool,          // just say what each of those positions is, or what's wrong with it
+  avoid: cli.File?,      // set no problem that's in this file of positions
+  check: Int?,           // stop if the problems have changed since a foot gave this number
   only: sheet.Part?,     // draw just this part of the sheet
   out: cli.File?,        // save the sheet here, or else print it
   text: Bool,            // give the problems as text, in place of SVG
 }
   where from is none or seed is none and count is none and moves is none,
     "--from can't be used with --seed, --count or --moves",
-    from is not none or check is none and not report, "--check and --report need --from",
-    not report or check is none and only is none and out is none and not text,
+    from is not none or not report, "--report needs --from",
+    from is not none or avoid is not none or check is none, "--check needs --from or --avoid",
+    not report or avoid is none and check is none and only is none and out is none and not text,
     "--report takes no option but --from",
     not (text and only is not none), "--text can't be used with --only"
 
@@ -36,9 +38,11 @@ fn Options.recipe(self) -> Recipe {
   Recipe { seed: @seed else Random.below(1_000_000), count: @count else 6, moves: @moves }
 }
 
+fn Options.avoided_name(self) -> Text? { @avoid?.text() }
+
 fn main() -> u8 {
   // The foot doesn't give the effort, so it has to be the same for every sheet.
-  claim before Recipe.exercises(_, effort) { effort == compose.full_effort }
+  claim before Recipe.exercises(_, effort, _) { effort == compose.full_effort }
 
   make_sheet(compose.full_effort)
 }
@@ -55,7 +59,7 @@ fn make_sheet(effort: Effort) -> u8 {
   // file's.
   claim before sheet.draw(drawn, foot, _) {
     if foot is :seeded(recipe, _) {
-      Recipe.exercises(recipe, _) returned drawn
+      Recipe.exercises(recipe, _, _) returned drawn
     } else {
       last judge.exercises_if_faultless returned some(found) and found == drawn
     }
@@ -64,12 +68,21 @@ fn make_sheet(effort: Effort) -> u8 {
   options = cli.read<Options>("cornered") catch e { return cli.report(e) }
   if options.from is some(file) { return make_from_file(options, file) }
 
+  used = read_used(options) catch e { return e.exit_code }
   recipe = options.recipe()
-  exercises = recipe.exercises(effort) catch e {
-    return io.report(1, "cornered: ran out of new problems after {e.made}, so ask for fewer")
+  exercises = recipe.exercises(effort, used) catch e {
+    return io.report(1, match e {
+      RanOut { made } => "cornered: ran out of new problems after {made}, so ask for fewer"
+      NoReplacement { number } =>
+        "cornered: problem {number} has been used, and no new one was found to replace it"
+    })
   }
 
-  write_sheet(options, exercises, :seeded(recipe, none))
+  if options.check is some(digits) and digits != check_of(exercises) {
+    return report_change(options)
+  }
+
+  write_sheet(options, exercises, :seeded(recipe, options.avoided_name()))
 }
 
 fn make_from_file(options: Options, file: cli.File) -> u8 {
@@ -99,12 +112,31 @@ fn make_from_file(options: Options, file: cli.File) -> u8 {
   print_faults(verdicts)
 
   // A file with a fault has no six digits, so it isn't the one that a foot was printed from.
-  exercises = judge.exercises_if_faultless(verdicts)
-  if options.check is not none and options.check != exercises.map(found => check_of(found)) {
-    return io.report(4, "cornered: the problems in {name} have changed since that sheet was made")
+  judged = judge.exercises_if_faultless(verdicts) else {
+    return if options.check is none { 4 } else { report_change(options) }
   }
 
-  write_sheet(options, exercises else return 4, :file(name, none))
+  used = read_used(options) catch e { return e.exit_code }
+  exercises = compose.without_used(judged, used)
+  if exercises.is_empty() {
+    return io.report(1, "cornered: every problem in {name} has been used")
+  }
+
+  if options.check is some(digits) and digits != check_of(exercises) {
+    return report_change(options)
+  }
+
+  write_sheet(options, exercises, :file(name, options.avoided_name()))
+}
+
+fn report_change(options: Options) -> u8 {
+  io.report(4, match (options.from?.text(), options.avoid?.text()) {
+    (some(from), some(avoid)) =>
+      "cornered: the problems in {from} or {avoid} have changed since that sheet was made"
+    (some(name), none) | (none, some(name)) =>
+      "cornered: the problems in {name} have changed since that sheet was made"
+    (none, none) => panic("--check needs a file")
+  })
 }
 
 // A failure that the user has been told of.
@@ -132,6 +164,16 @@ fn read_positions(file: cli.File, out: cli.File?) -> List<Position> {
       "cornered: line {e.line_number} of {name} has a character other than X, O, T or a dot",
     )
   }
+}
+
+// The problems in the file to avoid, if there is one. Not even text is saved over that, since it's
+// the club's record.
+fn read_used(options: Options) -> List<Exercise> {
+  file = options.avoid else return []
+  verdicts = judge.separate_verdicts_on(read_positions(file, options.out))
+  print_faults(verdicts)
+  judge.exercises_if_faultless(verdicts)
+    else fail reported(4, "cornered: those faults are in {file.text()}, the file to avoid")
 }
 
 fn print_faults(verdicts: [Verdict]) {

@@ -102,14 +102,14 @@ test "the command draws what its recipe gives at full effort" with scenarios {
   })
 }
 
+const seed_seven: Text = "# 1. Capture in 2 moves\n.O.OOX\nXOOOOX\n..OOXX\nTTXXX.\nXXX...\n\n"
+  + "# 2. Capture in 3 moves\nOO.OX\nO..OX\n.TTXX\nXTXX.\nXXXX.\n\n"
+  + "# 3. Capture in 4 moves\n.TTX\n..TX\n.TTX\nXXXX\n\n"
+
 test "a sheet's problems can be given as text" with scenarios {
   set_time_limit(120s)
   with_tool(() => {
-    expect run_command("--seed 7 --count 3 --text") == CommandResult {
-      stdout: "# 1. Capture in 2 moves\n.O.OOX\nXOOOOX\n..OOXX\nTTXXX.\nXXX...\n\n"
-        + "# 2. Capture in 3 moves\nOO.OX\nO..OX\n.TTXX\nXTXX.\nXXXX.\n\n"
-        + "# 3. Capture in 4 moves\n.TTX\n..TX\n.TTX\nXXXX\n\n",
-    }
+    expect run_command("--seed 7 --count 3 --text") == CommandResult { stdout: seed_seven }
   })
 }
 
@@ -241,6 +241,9 @@ test "options that don't go together are refused" with scenarios {
     "--from club.txt --report --only problems",
     "--from club.txt --report -o report.txt",
     "--from club.txt --report --text",
+    "--from club.txt --report --avoid club.txt",
+    "--report --avoid club.txt",
+    "--seed 1 --check 734174",
   )
 
   with_tool(() => {
@@ -362,5 +365,146 @@ test "a sheet isn't saved over the file that its foot names, though the text may
     expect run_command("--from club.txt -o missing/club.txt").exit_code == 3
     expect run_command("--from club.txt --text -o club.txt") == CommandResult {}
     expect read_file("club.txt") == "# 1. Capture in 1 move\n{in_atari}\n"
+  })
+}
+
+test "a file to avoid may have no position" with scenarios {
+  set_time_limit(120s)
+  with_tool(() => {
+    write_file("used.txt", "# spring term, nothing set yet\n")
+    expect run_command("--seed 7 --count 3 --avoid used.txt --text")
+      == CommandResult { stdout: seed_seven }
+  })
+}
+
+test "a seeded problem is replaced even if it was used mirrored and in another wall"
+    with scenarios {
+  set_time_limit(120s)
+  with_tool(() => {
+    write_file("used.txt", "# week 1\nOO.XXX\nO.TTXX\n..TXXX\nOOXXX\nXXXXX\n")
+    write_file("plain.txt", seed_seven)
+    expect run_command("--seed 7 --count 3 --avoid used.txt --text -o new.txt") == CommandResult {}
+    expect run_command("--from plain.txt --avoid new.txt --text")
+      == CommandResult { stdout: "# 1. Capture in 3 moves\nOO.OX\nO..OX\n.TTXX\nXTXX.\nXXXX.\n\n" }
+
+    before = seed_seven.split_text("\n\n").list()
+    after = (read_file("new.txt") else panic("the text was saved")).split_text("\n\n").list()
+    expect after.size == before.size and after[0] == before[0] and after[2] == before[2]
+    expect after[1].starts_with("# 2. Capture in 3 moves\n")
+  })
+}
+
+const three_weeks: Text = "# week 1\n.TX\n.TX\n.TX\nTTX\nXXX\n\n# week 2\nTT.OX\nXXXXX\n\n"
+  + "# week 3, the first one again\n...TXX\nTTTTXX\nXXXXX\n"
+
+const other_marks = "OO.TX\nXXXXX\n"
+const bent_three = "..TX\n.TTX\nTTXX\nXXX\n"
+
+test "a file's used problems are left out, and the rest are numbered from 1" with scenarios {
+  with_tool(() => {
+    write_file("used.txt", three_weeks)
+    write_file(
+      "book.txt",
+      "{three_in_a_row}\n{other_marks}\n{bent_three}\n...T.X\nTTTTXX\nXXXXX\n\n",
+    )
+    expect run_command("--from book.txt --avoid used.txt --text") == CommandResult {
+      stdout: "# 1. Capture in 4 moves\n..TX\n.TTX\nTTXX\nXXX.\n\n"
+        + "# 2. Capture in 5 moves\n...T.X\nTTTTXX\nXXXXX.\n\n",
+    }
+
+    whole = run_command("--from book.txt --avoid used.txt").stdout
+    expect teacher.check(whole, is_seeded: false).limits == [4, 5]
+  })
+}
+
+// Expects this failure whatever was to be printed or saved, and that none of it is.
+fn expect_refusal(arguments: Str, exit_code: u8, stderr: Str) {
+  write_file("old.svg", "last week's sheet")
+  for options in ["", "--text", "--only answers -o new.svg", "-o old.svg"] {
+    expect run_command("{arguments} {options}") == CommandResult { exit_code, stderr }
+  }
+
+  expect read_file("new.svg") is none and read_file("old.svg") == "last week's sheet"
+}
+
+test "nothing is written if a file has no problem left" with scenarios {
+  arguments = each("--avoid used.txt", "--avoid book.txt", "--avoid used.txt --check 734174")
+  with_tool(() => {
+    write_file("used.txt", three_weeks)
+    write_file("book.txt", "{three_in_a_row}\n{other_marks}\n")
+    expect_refusal(
+      "--from book.txt {arguments}",
+      1,
+      "cornered: every problem in book.txt has been used\n",
+    )
+  })
+}
+
+test "nothing is written if no replacement is found" with scenarios {
+  set_time_limit(120s)
+  scenarios.run(impatient_main, autostart: false, () => {
+    // One seed meets the same few corners each week, so their problems are used up.
+    arguments = "-n 1 --moves 4 --seed 1 --avoid used.txt"
+    var used = ""
+    for _ in 0..20 {
+      write_file("used.txt", used)
+      used.add(run_command("{arguments} --text").stdout)
+    }
+
+    expect used.count("Capture in 4 moves") >= 2
+    expect_refusal(
+      arguments,
+      1,
+      "cornered: problem 1 has been used, and no new one was found to replace it\n",
+    )
+  })
+}
+
+test "a file is judged whole before its used problems are left out" with scenarios {
+  used = each("used.txt", "missing.txt")
+  with_tool(() => {
+    write_file("used.txt", three_weeks)
+    write_file("book.txt", "{three_in_a_row}\n{bent_three}\n{three_in_a_row}\n")
+    expect_refusal("--from book.txt --avoid {used}", 4, "3. same as 1\n")
+  })
+}
+
+test "a file to avoid is refused if it has a fault or can't be read" with scenarios {
+  source = each("--seed 7 --count 3", "--from book.txt")
+  faulty = "those faults are in used.txt, the file to avoid"
+  (used, exit_code, stderr): (Text?, u8, Text) = each(
+    ("{three_in_a_row}\n{square_four}", 4, "2. several starts: a2 b1 b2\ncornered: {faulty}\n"),
+    (
+      "{in_atari}\n{in_atari}\nTTX\nXXX\n\n{square_four}",
+      4,
+      "3. a group has no liberty\n4. several starts: a2 b1 b2\ncornered: {faulty}\n",
+    ),
+    (
+      "# week 1\nTT.x\n",
+      2,
+      "cornered: line 2 of used.txt has a character other than X, O, T or a dot\n",
+    ),
+    (none, 2, "cornered: couldn't read \"used.txt\": no such file or folder\n"),
+  )
+
+  with_tool(() => {
+    write_file("book.txt", bent_three)
+    if used is some(text) { write_file("used.txt", text) }
+    expect_refusal("{source} --avoid used.txt", exit_code, stderr)
+  })
+}
+
+test "nothing is saved over the file to avoid, not even text" with scenarios {
+  source = each("--seed 7", "--from book.txt")
+  output = each("-o used.txt", "--text -o ./used.txt")
+  with_tool(() => {
+    write_file("book.txt", bent_three)
+    write_file("used.txt", three_weeks)
+    expect run_command("{source} --avoid used.txt {output}") == CommandResult {
+      exit_code: 2,
+      stderr: "cornered: the sheet would replace the positions in used.txt\n",
+    }
+
+    expect read_file("used.txt") == three_weeks
   })
 }

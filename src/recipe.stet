@@ -19,6 +19,8 @@ pub fn Recipe.options(self) -> Text {
 fn Recipe.limit_of(self, index: Int) -> MoveCount { @moves else (2 + 3 * index / @count) }
 
 // This uses no port, so nothing that's missing from the foot can sway the choice.
-pub fn Recipe.exercises(self, effort: Effort) -> List<Exercise> uses nothing {
-  compose.compose(@seed, @count, effort, index => @limit_of(index))
+pub fn Recipe.exercises(self, effort: Effort, used: [Exercise] = []) -> List<Exercise>
+    uses nothing {
+  usual = compose.compose(@seed, @count, effort, index => @limit_of(index))
+  compose.replace_used(@seed, usual, effort, used)
 }
