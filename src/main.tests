@@ -508,3 +508,60 @@ test "nothing is saved over the file to avoid, not even text" with scenarios {
     expect read_file("used.txt") == three_weeks
   })
 }
+
+test "any seeded sheet loses just its used problems, and is made again by its foot" (
+  seed: Int,
+  moves: MoveCount?,
+  are_used: [Bool; 3],
+) with scenarios {
+  set_time_limit(120s)
+  var typed = "--seed={seed} -n 3"
+  if moves is some(given) { typed.add(" --moves={given}") }
+  scenarios.run(brief_main, autostart: false, () => {
+    var used = ""
+    for at, problem in run_command("{typed} --text").stdout.split_text("\n\n").list()[..3] {
+      if are_used[at] { used.add("{problem}\n\n") }
+    }
+
+    write_file("used.txt", used)
+    (usual, fresh) = (run_command(typed), run_command("{typed} --avoid used.txt"))
+    expect teacher.check(fresh.stdout).limits == teacher.check(usual.stdout).limits
+    (before, after) = (reader.sections(usual.stdout), reader.sections(fresh.stdout))
+    for at, section in before { expect (after[at] == section) == not are_used[at % 3] }
+    expect run_command(reader.foot(fresh.stdout)) == fresh
+
+    // If the used problems and the new sheet's make one sheet, then none repeats another.
+    write_file("all.txt", used + run_command("{typed} --avoid used.txt --text").stdout)
+    expect teacher.check(run_command("--from all.txt").stdout).limits.size
+      == 3 + are_used.count(is_used => is_used)
+  })
+}
+
+test "a foot makes its answers until the file to avoid changes its problems" with scenarios {
+  set_time_limit(120s)
+  (source, names) = each(("--seed 7 -n 1 --moves 3", "used"), ("--from book", "book or used"))
+  scenarios.run(brief_main, autostart: false, () => {
+    write_file("book", "{three_in_a_row}\n{bent_three}\n{in_atari}")
+    first = run_command("{source} --text").stdout.cut_text("\n\n").0 + "\n\n"
+    write_file("used", first)
+    handout = run_command("{source} --avoid used --only problems").stdout
+    whole = run_command("{source} --avoid used").stdout
+    foot = reader.foot(handout)
+
+    // More problems do no harm if they aren't on the sheet.
+    write_file("used", "{other_marks}\n{first}")
+    answers = run_command("{foot} --only answers").stdout
+    expect reader.foot(answers) == foot
+    expect reader.pictures(handout) + reader.pictures(answers) == reader.pictures(whole)
+
+    next = run_command("{foot} --text").stdout.cut_text("\n\n").0
+    for now in ["", first + next] {
+      write_file("used", now)
+      expect_refusal(
+        foot,
+        4,
+        "cornered: the problems in {names} have changed since that sheet was made\n",
+      )
+    }
+  })
+}
