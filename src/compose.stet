@@ -17,6 +17,8 @@ pub data Effort { corners_per_batch: Size, max_batches: Size }
 pub const full_effort = Effort { corners_per_batch: 50_000, max_batches: 40 }
 
 fn candidate(seed: u64, index: Int, limit: MoveCount) -> Exercise? {
+  claim if result is some(found) { found.problem.limit == limit }
+
   var rng = random.stream(seed, index)
   arranged = try corner.arrange(edit rng)
 
@@ -69,6 +71,8 @@ spec fn looks_alike(a: Problem, b: Problem, is_mirrored: Bool) -> Bool {
   }
 }
 
+proof fn repeat_is_mutual(a: Exercise, b: Exercise) { claim is_repeat(a, b) == is_repeat(b, a) }
+
 // Whether the stones are the same all over both arenas, with `b` as it is or mirrored.
 fn is_alike(a: Problem, b: Problem, is_mirrored: Bool) -> Bool {
   claim result == looks_alike(a, b, is_mirrored)
@@ -90,9 +94,19 @@ pub fn is_same_position(a: Exercise, b: Exercise) -> Bool {
     or is_alike(a.problem, b.problem, is_mirrored: true)
 }
 
+pub spec fn repeats_any(exercise: Exercise, others: [Exercise]) -> Bool {
+  any other in others { is_repeat(exercise, other) }
+}
+
+pub spec fn all_differ(exercises: [Exercise]) -> Bool {
+  every at, exercise in exercises {
+    every earlier in exercises[..at] { not is_repeat(exercise, earlier) }
+  }
+}
+
 // Whether the club has had this problem already.
-pub fn is_used(exercise: Exercise, used: [Exercise]) -> Bool {
-  claim result == any other in used { is_repeat(exercise, other) }
+fn is_used(exercise: Exercise, used: [Exercise]) -> Bool {
+  claim result == repeats_any(exercise, used)
 
   used.any(other => is_same_position(exercise, other))
 }
@@ -126,7 +140,7 @@ fn next_exercise(
   used: [Exercise] = [],
 ) -> Exercise? {
   claim if result is some(found) {
-    every other in chosen { not is_repeat(found, other) }
+    found.problem.limit == limit and not repeats_any(found, chosen) and not repeats_any(found, used)
   }
 
   var best: Exercise? = none
@@ -156,10 +170,9 @@ pub fn compose(
   effort: Effort,
   limit_of: fn(Int) -> MoveCount,
 ) -> List<Exercise> {
+  claim if succeeds { result.size == max(count, 0) and all_differ(result) }
   claim if succeeds {
-    result.size == max(count, 0) and every at, exercise in result {
-      every earlier in result[..at] { not is_repeat(exercise, earlier) }
-    }
+    every at, exercise in result { exercise.problem.limit == limit_of(at) }
   }
 
   var rng = random.new(seed), chosen = List<Exercise>()
@@ -171,6 +184,13 @@ pub fn compose(
   chosen
 }
 
+// Whether `now` may stand where `before` did.
+pub spec fn takes_place_of(now: Exercise, before: Exercise, used: [Exercise]) -> Bool {
+  not repeats_any(now, used)
+    and now.problem.limit == before.problem.limit
+    and (now == before or repeats_any(before, used))
+}
+
 // Gives each used problem's place to a new one of the same length, and leaves the others alone.
 pub fn replace_used(
   seed: Int,
@@ -178,14 +198,34 @@ pub fn replace_used(
   effort: Effort,
   used: [Exercise],
 ) -> List<Exercise> {
+  claim if succeeds {
+    result.size == exercises.size
+      and every at, exercise in result { takes_place_of(exercise, exercises[at], used) }
+  }
+
+  claim if succeeds and all_differ(exercises) { all_differ(result) }
+  claim if fails {
+    any exercise in exercises { repeats_any(exercise, used) }
+  }
+
   var chosen = copy exercises
   for at, exercise in exercises {
+    invariant chosen.size == exercises.size
+    invariant every place in 0..at { takes_place_of(chosen[place], exercises[place], used) }
+    invariant every place in at..exercises.size { chosen[place] == exercises[place] }
+    invariant if all_differ(exercises) { all_differ(chosen) }
+
     if not is_used(exercise, used) { continue }
 
     // Stream 0 chose the sheet itself.
     var rng = random.stream(seed, at + 1)
-    chosen[at] = next_exercise(edit rng, effort, exercise.problem.limit, chosen, used)
+    found = next_exercise(edit rng, effort, exercise.problem.limit, chosen, used)
       else fail NoReplacement { number: at + 1 }
+    prove every other in chosen { not is_repeat(other, found) } by {
+      repeat_is_mutual(other, found)
+    }
+
+    chosen[at] = found
   }
 
   chosen
@@ -193,5 +233,7 @@ pub fn replace_used(
 
 // A teacher's used problems are just left out.
 pub fn without_used(exercises: [Exercise], used: [Exercise]) -> List<Exercise> {
+  claim result == exercises.filter(exercise => not repeats_any(exercise, used))
+
   exercises.filter(exercise => not is_used(exercise, used))
 }

@@ -169,6 +169,11 @@ pub fn verdicts_on(positions: [Position]) -> List<Verdict> {
 
 // Judges each position by itself, so that a repeat is no fault.
 pub fn separate_verdicts_on(positions: [Position]) -> List<Verdict> {
+  claim result.size == positions.size and every at, verdict in result {
+    verdict is not :faulty(:same_as(_))
+      and if verdict is :faultless(exercise) { Position.of(exercise) == positions[at] }
+  }
+
   positions.map(position => verdict_on(position, earlier: []))
 }
 

@@ -49,11 +49,27 @@ fn main() -> u8 {
 
 fn make_sheet(effort: Effort) -> u8 {
   // If the problems run out, that's reported, and no sheet is printed or saved.
-  claim if compose.compose failed _ { result == 1 }
-  claim before io.save_or_print(_, _) { compose.compose returned _ or judge.verdicts_on returned _ }
+  claim if compose.compose failed _ or compose.replace_used failed _ { result == 1 }
+  claim before io.save_or_print(_, _) {
+    Recipe.exercises returned _ or judge.verdicts_on returned _
+  }
+
+  // No problem that's drawn or given as text repeats one in the file to avoid.
+  claim before write_sheet(options, exercises, _) {
+    any read_used(given) returned used {
+      given.avoid == options.avoid
+        and every exercise in exercises { not compose.repeats_any(exercise, used) }
+    }
+  }
+
+  claim before write_sheet(options, exercises, _) {
+    options.check is none or options.check == check_of(exercises)
+  }
 
   claim never uses files except [io.save_or_print, io.read, io.is_same_file]
   claim never uses Stdout except [io.save_or_print, print_report, cli.read, cli.report]
+
+  claim before Recipe.exercises(_, _, used) { read_used returned used }
 
   // The foot has the recipe that the problems on the sheet were made from, or else they're a
   // file's.
@@ -61,7 +77,9 @@ fn make_sheet(effort: Effort) -> u8 {
     if foot is :seeded(recipe, _) {
       Recipe.exercises(recipe, _, _) returned drawn
     } else {
-      last judge.exercises_if_faultless returned some(found) and found == drawn
+      any compose.without_used(judged, _) returned left {
+        left == drawn and judge.exercises_if_faultless returned some(judged)
+      }
     }
   }
 
@@ -86,17 +104,24 @@ fn make_sheet(effort: Effort) -> u8 {
 }
 
 fn make_from_file(options: Options, file: cli.File) -> u8 {
-  // A sheet has the problems that the file was judged to hold, and matches any `--check`.
+  // A sheet has the problems that the file was judged to hold, but for the used ones, and matches
+  // any `--check`.
   claim before judge.verdicts_on(positions) { position.read returned positions }
-  claim before judge.exercises_if_faultless(verdicts) { judge.verdicts_on returned verdicts }
+  claim before compose.without_used(judged, used) {
+    read_used returned used and any judge.verdicts_on returned verdicts {
+      judge.exercises_if_faultless(verdicts) returned some(judged)
+    }
+  }
+
   claim before write_sheet(_, exercises, _) {
-    last judge.exercises_if_faultless returned some(found)
-      and found == exercises
+    compose.without_used returned exercises
+      and not exercises.is_empty()
       and (options.check is none or options.check == check_of(exercises))
   }
 
   claim never uses files except [write_sheet, io.read, io.is_same_file]
   claim if judge.exercises_if_faultless returned none { result == 4 }
+  claim if compose.without_used returned [] { result == 1 }
   claim if options.report { io.save_or_print never called }
 
   positions = read_positions(file, if options.text { none } else { options.out }) catch e {
@@ -169,6 +194,14 @@ fn read_positions(file: cli.File, out: cli.File?) -> List<Position> {
 // The problems in the file to avoid, if there is one. Not even text is saved over that, since it's
 // the club's record.
 fn read_used(options: Options) -> List<Exercise> {
+  claim before read_positions(given, _) { options.avoid == given }
+  claim if options.avoid is none { succeeds and result.is_empty() }
+  claim if succeeds and options.avoid is not none {
+    any position.read returned positions {
+      result.map(exercise => Position.of(exercise)) == positions
+    }
+  }
+
   file = options.avoid else return []
   verdicts = judge.separate_verdicts_on(read_positions(file, options.out))
   print_faults(verdicts)

@@ -31,6 +31,8 @@ pub type Problem {
 
 // Returns the position as a problem, if it has just one solution, of exactly `limit` moves.
 pub fn Problem.of(fight: Fight, board: Board, limit: MoveCount) -> Problem? {
+  claim if result is some(problem) { problem.limit == limit }
+
   if not board.is_legal() or fight.is_won(board) { return none }
 
   // Each search bars the side whose success it's meant to show, so no verdict rests on a ko.

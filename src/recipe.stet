@@ -21,6 +21,27 @@ fn Recipe.limit_of(self, index: Int) -> MoveCount { @moves else (2 + 3 * index /
 // This uses no port, so nothing that's missing from the foot can sway the choice.
 pub fn Recipe.exercises(self, effort: Effort, used: [Exercise] = []) -> List<Exercise>
     uses nothing {
+  claim if succeeds {
+    result.size == @count
+      and compose.all_differ(result)
+      and every exercise in result { not compose.repeats_any(exercise, used) }
+  }
+
+  // Each problem has the place and length of one on the usual sheet, and is that one unless it's
+  // used.
+  claim before compose.compose(seed, count, given, _) {
+    seed == @seed and count == @count and given == effort
+  }
+
+  claim if succeeds {
+    last compose.compose returned usual
+      and usual.size == result.size
+      and every at, exercise in result {
+        usual[at].problem.limit == @limit_of(at)
+          and compose.takes_place_of(exercise, usual[at], used)
+      }
+  }
+
   usual = compose.compose(@seed, @count, effort, index => @limit_of(index))
   compose.replace_used(@seed, usual, effort, used)
 }
