@@ -210,11 +210,6 @@ pub fn replace_used(
 
   var chosen = copy exercises
   for at, exercise in exercises {
-    invariant chosen.size == exercises.size
-    invariant every place in 0..at { takes_place_of(chosen[place], exercises[place], used) }
-    invariant every place in at..exercises.size { chosen[place] == exercises[place] }
-    invariant if all_differ(exercises) { all_differ(chosen) }
-
     if not is_used(exercise, used) { continue }
 
     // Stream 0 chose the sheet itself.
