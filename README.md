@@ -1,6 +1,6 @@
 # Capture the Cornered Stones
 
-Makes an SVG sheet of beginners' go problems. In each, Black captures some marked white stones in a small walled corner, and only one first move works. Problems that sacrifice a stone are favored. Below a fold line are the numbered solutions, and a diagram for every wrong try that shows White making two eyes. A teacher can also keep, edit and bring their own problems, as text.
+Makes an SVG sheet of beginners' go problems. In each, Black captures some marked white stones in a small walled corner, and only one first move works. Problems that sacrifice a stone are favored. Below a fold line are the numbered solutions, and a diagram for every wrong try that shows White making two eyes. A teacher can also keep, edit and bring their own problems, as text, and avoid those that the club has had.
 
 ## Running it
 
@@ -12,7 +12,7 @@ Makes an SVG sheet of beginners' go problems. In each, Black captures some marke
 
 `--moves` counts Black's moves, from 1 to 5. On four cores, six problems take about a second, and ninety take about twenty. Short problems are the slowest to find in bulk: each takes about a third of a second with `--moves 1`, and half a second with `--moves 2`.
 
-The exit code is 1 if it runs out of new problems, 2 for a wrong option or a file that can't be used, 3 if the output can't be written, and 4 if a file's positions have a fault or have changed.
+The exit code is 1 if it runs out of new problems or a file's have all been used, 2 for a wrong option or a file that can't be used, 3 if the output can't be written, and 4 if a file's positions have a fault or have changed.
 
 ## Making the answers from a handout
 
@@ -72,6 +72,27 @@ Without `--report`, the faulty lines go to standard error, and no sheet is made.
 
 The foot of such a sheet ends like `made with --from week3.txt --check 402817`. Type that as it stands, in the same folder, and add `--only answers`. If the problems or their order have changed since, the program says so and writes nothing. Comments and spacing don't count. About one change in a million leaves the six digits the same.
 
+## A new sheet every week
+
+Keep the problems that the club has had in one file, and name it with `--avoid`. Start with an empty one, by `touch used.txt`. Then each week:
+
+    tmp/main --avoid used.txt --text -o week3.txt              # choose six new problems
+    tmp/main --from week3.txt --only problems -o pupils.svg    # the handout,
+    tmp/main --from week3.txt --only answers -o teacher.svg    # and its answers
+    cat week3.txt >> used.txt                                  # they're used now
+
+If you edit either file by hand, leave a blank line at its end, so that the next position isn't joined to the last.
+
+A problem is used if it's the `same as` one in that file, so a mirror, other marks or another wall doesn't make it new.
+
+- On a seeded sheet, each used problem is replaced by a new one of the same length, and the others keep their places. After five terms, a sheet takes up to about six seconds.
+- With `--from book.txt`, that file is judged whole. Its used problems are then left out, and the rest are numbered from 1.
+- If no replacement is found, or no problem is left, the program says so and writes nothing.
+
+The file to avoid may hold a problem twice, or none at all. Any other fault in it is listed, and no sheet is made. `--avoid` works with `--only`, `--out` and `--text`, but not with `--report`, and `--out` can't name the file to avoid.
+
+A sheet that's drawn straight from `--avoid` has a foot like `made with --seed 7 --count 6 --avoid used.txt --check 402817`. That makes the same problems or nothing, and so it makes nothing once they've been added to used.txt. That's why the routine draws from week3.txt, whose foot works for as long as you keep that file.
+
 ## What's proved
 
 The problems, whether they're seeded or from a file:
@@ -81,7 +102,7 @@ The problems, whether they're seeded or from a file:
 - The wall can't be captured until more stones have been played outside it than the problem has black moves. So White can't do it in time, unless Black helps by filling the wall's own liberties.
 - The stones to capture are one whole white group, and a move takes all of them or none.
 - No position is on a sheet twice, even mirrored or inside a wall of another shape. If the problems run out, the exit code is 1, and no sheet is printed or saved.
-- Nothing chooses a seeded sheet's problems but the seed, count and length that are handed to its foot. Writing those out as options is only tested.
+- Nothing chooses a seeded sheet's problems but the seed, count and length that are handed to its foot, and any problems to avoid. Writing those out as options is only tested.
 
 The answers:
 
@@ -91,10 +112,17 @@ The answers:
 
 A teacher's file:
 
-- A sheet has just the positions that were read, in order, with their stones and marks. Nothing is saved or drawn if one has a fault, or if `--check` isn't their number.
+- A sheet has just the positions that were read, in order, with their stones and marks, less any that are used. Nothing is saved or drawn if one has a fault, or if `--check` isn't the number of those that are left.
 - When `a group has no liberty`, `mark one whole group`, `unsafe wall` or `too open` is found, it's true of the position.
 - So are `no capture` and `several starts`, for play inside the wall under any ko rule. The starts that are listed are all that capture in the fewest moves.
 - `same as` names the first faultless problem that the position repeats.
+
+The file to avoid:
+
+- No problem on the sheet repeats a position that was read from it, even mirrored, with other marks or inside a wall of another shape.
+- A seeded problem that isn't used stays in its place, with the same answers. A used one gives its place to one of the same length.
+- If no replacement is found, or no problem is left, the exit code is 1, and no sheet is printed or saved. Nor is one if `--check` isn't its number.
+- A repeat within the file is never counted as a fault.
 
 The rules of go:
 
@@ -126,10 +154,10 @@ src/referee.tests judges positions by that model, from the list of faults above.
 That the same options keep giving the same problems and answers is tested on samples of every length. Neither check looks at the drawing:
 
 - test/same_problems.stet makes thirteen sheets again, and compares their positions and moves with test/same_problems.txt.
-- src/compose.tests has checksums of the exercises that 200,000 corners give at each length, in order of rank, and of long sheets from a short search. It also fixes the size and number of the batches.
+- src/compose.tests has checksums of the exercises that 200,000 corners give at each length, in order of rank, of long sheets from a short search, and of one with replacements. It also fixes the size and number of the batches.
 
-Other tests cover the size of the room, the preference for sacrifices, the fold line and the options, and that the foot of a handout makes it again, with its answers. They also check that a sheet that's saved as text comes back the same but for its foot, that a shell reads an odd file name back from the foot, and that the six digits of some sample files never change.
+Other tests cover the size of the room, the preference for sacrifices, the fold line and the options, and that the foot of a handout makes it again, with its answers. They also check that a sheet that's saved as text comes back the same but for its foot, that a shell reads an odd file name back from the foot, and that the six digits of some sample files never change. For `--avoid`, they cover the messages about a file that's faulty or can't be read, that it's never saved over, and that a foot makes the same sheet or nothing. test/avoid.sh runs a few weeks with the built program, and then avoids 3,600 positions.
 
 ## The code
 
-In src/, `points` and `board` have the rules of go, and `search` and `life` read ahead for Black and for White. `wall` says when a wall is secure, and `outside` proves that play beyond one changes nothing. `problem`, `line` and `exercise` turn a position into a problem with answers. `corner` makes random positions, and `compose` chooses among them, as the options in a `recipe` ask. `position` reads and writes positions as text, and `judge` turns a teacher's into exercises, or finds a `fault`. `picture`, `captions` and `sheet` draw the result, with its `source` at the foot. src/proofs/ has the longer lemmas of `board` and `life`.
+In src/, `points` and `board` have the rules of go, and `search` and `life` read ahead for Black and for White. `wall` says when a wall is secure, and `outside` proves that play beyond one changes nothing. `problem`, `line` and `exercise` turn a position into a problem with answers. `corner` makes random positions, and `compose` chooses among them, as the options in a `recipe` ask, and replaces or leaves out the used ones. `position` reads and writes positions as text, and `judge` turns a teacher's into exercises, or finds a `fault`. `picture`, `captions` and `sheet` draw the result, with its `source` at the foot. src/proofs/ has the longer lemmas of `board` and `life`.
