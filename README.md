@@ -98,11 +98,11 @@ A sheet that's drawn straight from `--avoid` has a foot like `made with --seed 7
 The problems, whether they're seeded or from a file:
 
 - With both sides passing or playing anywhere inside the wall, one first move forces the capture within the stated number of moves, against any defense. No other stone or pass does, and it can't be done in fewer moves. That stays true whether Black, White, both or neither may retake a ko at once.
-- The answer is the same if both sides may also play outside the wall, starting with no ko to be retaken.
+- The answer is the same if both sides may also play outside the wall, provided that White hasn't just taken a ko when the problem starts.
 - The wall can't be captured until more stones have been played outside it than the problem has black moves. So White can't do it in time, unless Black helps by filling the wall's own liberties.
 - The stones to capture are one whole white group, and a move takes all of them or none.
 - No position is on a sheet twice, even mirrored or inside a wall of another shape. If the problems run out, the exit code is 1, and no sheet is printed or saved.
-- Nothing chooses a seeded sheet's problems but the seed, count and length that are handed to its foot, and any problems to avoid. Writing those out as options is only tested.
+- A seeded sheet's problems depend only on its seed, count and length, and on any problems to avoid. That the foot spells those out correctly is only tested.
 
 The answers:
 
@@ -112,7 +112,7 @@ The answers:
 
 A teacher's file:
 
-- A sheet has just the positions that were read, in order, with their stones and marks, less any that are used. Nothing is saved or drawn if one has a fault, or if `--check` isn't the number of those that are left.
+- A sheet has just the positions that were read, in order, with their stones and marks, less any that are used. Nothing is saved or drawn if one has a fault, or if `--check` doesn't match the sheet's six digits.
 - When `a group has no liberty`, `mark one whole group`, `unsafe wall` or `too open` is found, it's true of the position.
 - So are `no capture` and `several starts`, for play inside the wall under any ko rule. The starts that are listed are all that capture in the fewest moves.
 - `same as` names the first faultless problem that the position repeats.
@@ -121,8 +121,8 @@ The file to avoid:
 
 - No problem on the sheet repeats a position that was read from it, even mirrored, with other marks or inside a wall of another shape.
 - A seeded problem that isn't used stays in its place, with the same answers. A used one gives its place to one of the same length.
-- If no replacement is found, or no problem is left, the exit code is 1, and no sheet is printed or saved. Nor is one if `--check` isn't its number.
-- A repeat within the file is never counted as a fault.
+- If no replacement is found, or no problem is left, the exit code is 1, and no sheet is printed or saved. Nor is one if `--check` doesn't match its six digits.
+- A repeat within the file is no fault. The code that judges the file is proved never to call it one. That the command uses that code is only tested.
 
 The rules of go:
 
@@ -131,11 +131,13 @@ The rules of go:
 
 ## Where the proofs stop
 
-- They're about the positions and lines that the sheet is drawn from. The drawing is only tested.
+- The proofs are about the positions and lines that the sheet is drawn from. The drawing is only tested.
 - The board is the 8 points by 8 nearest the corner, so "outside the wall" means the rest of those.
-- When two problems are compared, finding the black stones and empty pockets that belong to the wall is only tested.
-- Reading and writing a file's text is only tested, and with it `too large`. So are `no escape`, both kinds of `depends on a ko`, which fault comes first, and the way from a fault that's found to its line in the report.
-- They say that a problem that's kept is right. That any are found, and that good ones aren't left out, is only tested.
+- When two problems are compared, finding the black stones and empty pockets that belong to the wall is only tested. The same stones further along the edge count as a new problem.
+- That the six digits of `--check` change when the problems do is only tested.
+- Reading the options, and reading and writing a file's text, are only tested. If `--avoid` or `--from` is given twice, only the last file is read.
+- The faults `too large`, `no escape` and both kinds of `depends on a ko` are only tested. So is which fault comes first, and that the report prints the one that was found.
+- The proofs say that a problem that's kept is right. That any are found, and that good ones aren't left out, is only tested.
 
 No rule rests on a check that stops the program at run time.
 
