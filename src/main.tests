@@ -565,3 +565,49 @@ test "a foot makes its answers until the file to avoid changes its problems" wit
     }
   })
 }
+
+const spring: Text = "# week 1\n{three_in_a_row}\n{bent_three}\n"
+
+test "a second file doesn't take the place of the first" with scenarios {
+  set_time_limit(120s)
+  (arguments, name) = each(
+    ("--seed 7 --count 3 --avoid spring.txt --avoid autumn.txt --text -o spring.txt", "--avoid"),
+    ("--from spring.txt --from autumn.txt --report", "--from"),
+  )
+
+  with_tool(() => {
+    write_file("spring.txt", spring)
+    write_file("autumn.txt", "# week 1\n{in_atari}\n")
+    run = run_command(arguments)
+    expect run.exit_code == 2 and run.stdout == "" and run.stderr.contains(name)
+    expect read_file("spring.txt") == spring
+  })
+}
+
+test "any option that's given twice is refused, under either of its names" with scenarios {
+  set_time_limit(120s)
+  (arguments, name) = each(
+    ("--count 1 --count 2", "--count"),
+    ("-n 1 --count=1", "--count"),
+    ("--count 1 -n1", "--count"),
+    ("--moves 3 -n 1 --moves 4", "--moves"),
+    ("--seed 7 --seed 7", "--seed"),
+    ("--from book.txt --from=book.txt", "--from"),
+    ("--report --from book.txt --report", "--report"),
+    ("--avoid book.txt --avoid book.txt", "--avoid"),
+    ("--from book.txt --check 1 --check 2", "--check"),
+    ("--only problems --only answers", "--only"),
+    ("-o old.svg --out new.svg", "--out"),
+    ("--out new.svg -o old.svg", "--out"),
+    ("--text -o old.svg --text", "--text"),
+  )
+
+  with_tool(() => {
+    write_file("book.txt", in_atari)
+    write_file("old.svg", "last week's sheet")
+    run = run_command(arguments)
+    expect run.exit_code == 2 and run.stdout == ""
+    expect run.stderr.starts_with("cornered: {name} was given twice")
+    expect read_file("new.svg") is none and read_file("old.svg") == "last week's sheet"
+  })
+}
