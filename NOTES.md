@@ -20,6 +20,7 @@ None.
 14. A seeded problem that isn't used stays in its place, with the same answers. A used one gives its place to a new one of the same length.
 
 ## Other rules
+- An option that's given twice is refused, even with the same value or none. The message gives its long name. `--help` just prints the help, however often it's given.
 - The foot of a seeded sheet gives `--seed` and `--count`, even if they weren't typed, and then `--moves` only if it was. It uses those long names, single spaces and plain numbers. It never gives `--only` or `--out`, so a handout, its answers and the whole sheet have the same foot.
 - The foot of a sheet from a file gives `--from`, with the name as it was typed, and then `--check`. A name that starts with a dash is joined on with `=`. Quotes are a Unix shell's. Spaces in a row are parted by `''`, so that each shows, and a name with a character that can't be printed is written as `$'…'`.
 - The foot of a sheet made with `--avoid` gives that name too, in the same way, and ends with `--check`, even if it's seeded or nothing was used. The six digits are those of the problems on the sheet, so a change to a file that leaves those the same doesn't count.

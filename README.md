@@ -10,7 +10,7 @@ Makes an SVG sheet of beginners' go problems. In each, Black captures some marke
     tmp/main --seed 7 --only problems -o pupils.svg      # a handout,
     tmp/main --seed 7 --only answers -o teacher.svg      # and its answers
 
-`--moves` counts Black's moves, from 1 to 5. On four cores, six problems take about a second, and ninety take about twenty. Short problems are the slowest to find in bulk: each takes about a third of a second with `--moves 1`, and half a second with `--moves 2`.
+No option may be given twice. `--moves` counts Black's moves, from 1 to 5. On four cores, six problems take about a second, and ninety take about twenty. Short problems are the slowest to find in bulk: each takes about a third of a second with `--moves 1`, and half a second with `--moves 2`.
 
 The exit code is 1 if it runs out of new problems or a file's have all been used, 2 for a wrong option or a file that can't be used, 3 if the output can't be written, and 4 if a file's positions have a fault or have changed.
 
@@ -83,6 +83,11 @@ Keep the problems that the club has had in one file, and name it with `--avoid`.
 
 If you edit either file by hand, leave a blank line at its end, so that the next position isn't joined to the last.
 
+`--avoid` takes one file. If you keep one for each term, join them into a new one. The two `echo`s put a blank line between them, however the first one ends:
+
+    (cat spring.txt; echo; echo; cat autumn.txt) > year.txt
+    tmp/main --avoid year.txt --text -o week3.txt
+
 A problem is used if it's the `same as` one in that file, so a mirror, other marks or another wall doesn't make it new.
 
 - On a seeded sheet, each used problem is replaced by a new one of the same length, and the others keep their places. After five terms, a sheet takes up to about six seconds.
@@ -135,7 +140,7 @@ The rules of go:
 - The board is the 8 points by 8 nearest the corner, so "outside the wall" means the rest of those.
 - When two problems are compared, finding the black stones and empty pockets that belong to the wall is only tested. The same stones further along the edge count as a new problem.
 - That the six digits of `--check` change when the problems do is only tested.
-- Reading the options, and reading and writing a file's text, are only tested. If `--avoid` or `--from` is given twice, only the last file is read.
+- Reading the options, and reading and writing a file's text, are only tested.
 - The faults `too large`, `no escape` and both kinds of `depends on a ko` are only tested. So is which fault comes first, and that the report prints the one that was found.
 - The proofs say that a problem that's kept is right. That any are found, and that good ones aren't left out, is only tested.
 

@@ -1,6 +1,7 @@
 // The command, which prints or saves a sheet of go problems.
 import cli
 import io
+import system
 import ./compose { Effort, NoReplacement, RanOut }
 import ./exercise { Exercise }
 import ./judge { Verdict }
@@ -32,6 +33,21 @@ data Options {
     not (text and only is not none), "--text can't be used with --only"
 
 Options is cli.Cli { count as "-n --count", only as "--only", out as "-o --out" }
+
+// Refuses any option that's given twice.
+fn read_options() -> Options {
+  options = cli.read<Options>("cornered", reject_repeats: true)
+
+  // That only covers the options that take a value. No value that stands alone starts with --.
+  words = Env.args()
+  for word in words {
+    if word.starts_with("--") and words.count(other => other == word) > 1 {
+      fail cli.invalid("cornered", "{system.unquoted_line(word)} was given twice")
+    }
+  }
+
+  options
+}
 
 // Draws a seed if none was given.
 fn Options.recipe(self) -> Recipe {
@@ -83,7 +99,7 @@ fn make_sheet(effort: Effort) -> u8 {
     }
   }
 
-  options = cli.read<Options>("cornered") catch e { return cli.report(e) }
+  options = read_options() catch e { return cli.report(e) }
   if options.from is some(file) { return make_from_file(options, file) }
 
   used = read_used(options) catch e { return e.exit_code }

@@ -15,6 +15,11 @@ done
 "$PROGRAM" --from used.txt --report > report.txt
 for moves in 2 3 4; do test "$(grep -c "Capture in $moves moves" report.txt)" = 6; done
 
+# Files are joined as README.md shows, even if the first stops at its last stone.
+printf '%s' "$(cat week1.txt)" > spring.txt
+(cat spring.txt; echo; echo; cat week2.txt) > year.txt
+"$PROGRAM" --seed 7 --avoid year.txt --text | cmp - week3.txt
+
 # 3,600 positions are fifty terms' worth, and repeats among them change nothing.
 for _ in $(seq 200); do cat used.txt; done > 'many terms.txt'
 "$PROGRAM" --seed 7 --avoid used.txt | grep -v 'made with' > short.svg
