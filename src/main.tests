@@ -354,8 +354,7 @@ test "the foot makes a file's sheet again, whatever the file is called" with sce
   })
 }
 
-test "a sheet isn't saved over the file that its foot names, though the text may be"
-    with scenarios {
+test "a sheet isn't saved over the file that its foot names" with scenarios {
   with_tool(() => {
     write_file("club.txt", in_atari)
     run = run_command("--from club.txt -o {each("club.txt", "./club.txt")}")
@@ -363,8 +362,6 @@ test "a sheet isn't saved over the file that its foot names, though the text may
     expect read_file("club.txt") == in_atari
 
     expect run_command("--from club.txt -o missing/club.txt").exit_code == 3
-    expect run_command("--from club.txt --text -o club.txt") == CommandResult {}
-    expect read_file("club.txt") == "# 1. Capture in 1 move\n{in_atari}\n"
   })
 }
 
@@ -609,5 +606,27 @@ test "any option that's given twice is refused, under either of its names" with 
     expect run.exit_code == 2 and run.stdout == ""
     expect run.stderr.starts_with("cornered: {name} was given twice")
     expect read_file("new.svg") is none and read_file("old.svg") == "last week's sheet"
+  })
+}
+
+const book: Text = "# from the club's book, page 12\n{three_in_a_row}\n# an easy one\n{in_atari}\n"
+  + "{bent_three}\n...T.X\nTTTTXX\nXXXXX\n\n"
+
+test "text isn't saved over the file that it's made from" with scenarios {
+  options = each("--avoid used.txt --text -o ./book.txt", "--text -o book.txt")
+  with_tool(() => {
+    write_file("book.txt", book)
+    write_file("used.txt", spring)
+    expect run_command("--from book.txt {options}") == CommandResult {
+      exit_code: 2,
+      stderr: "cornered: the sheet would replace the positions in book.txt\n",
+    }
+
+    expect read_file("book.txt") == book
+    expect run_command("--from book.txt --text") == CommandResult {
+      stdout: "# 1. Capture in 4 moves\n{three_in_a_row}\n# 2. Capture in 1 move\n{in_atari}\n"
+        + "# 3. Capture in 4 moves\n..TX\n.TTX\nTTXX\nXXX.\n\n"
+        + "# 4. Capture in 5 moves\n...T.X\nTTTTXX\nXXXXX.\n\n",
+    }
   })
 }
