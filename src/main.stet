@@ -82,6 +82,13 @@ fn make_sheet(effort: Effort) -> u8 {
     options.check is none or options.check == check_of(exercises)
   }
 
+  // Nothing is saved until every file that was read is known to be another one.
+  claim before io.save_or_print(out, _) {
+    if out is some(saved) {
+      every io.read(input) returned _ { io.is_same_file(input, saved) returned false }
+    }
+  }
+
   claim never uses files except [io.save_or_print, io.read, io.is_same_file]
   claim never uses Stdout except [io.save_or_print, print_report, cli.read, cli.report]
 
