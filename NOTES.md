@@ -18,6 +18,7 @@ None.
 12. The six digits of `--check` depend only on the problems and their order, and stay the same in later versions.
 13. No problem on a sheet repeats one in the file to avoid, even mirrored, with other marks or in another wall.
 14. A seeded problem that isn't used stays in its place, with the same answers. A used one gives its place to a new one of the same length.
+15. `--out` never saves over a file that the same run reads positions from, by whatever path or link it's named.
 
 ## Other rules
 - An option that's given twice is refused, even with the same value or none. The message gives its long name. `--help` just prints the help, however often it's given.
@@ -25,8 +26,7 @@ None.
 - The foot of a sheet from a file gives `--from`, with the name as it was typed, and then `--check`. A name that starts with a dash is joined on with `=`. Quotes are a Unix shell's. Spaces in a row are parted by `''`, so that each shows, and a name with a character that can't be printed is written as `$'…'`.
 - The foot of a sheet made with `--avoid` gives that name too, in the same way, and ends with `--check`, even if it's seeded or nothing was used. The six digits are those of the problems on the sheet, so a change to a file that leaves those the same doesn't count.
 - The foot is always one line, and shrinks if a long name wouldn't fit.
-- Saving an SVG sheet over the file that it's made from is refused with exit code 2, since its foot could never make it again. `--text` may be saved there.
-- Saving anything over the file to avoid is refused with exit code 2, even `--text`, since the club's record would be lost.
+- Saving a sheet or text over the `--from` file or the file to avoid is refused with exit code 2. If the system can't tell whether `--out` is one of them, nothing is saved, and the exit code is 3.
 - The file to avoid is read after the `--from` file has been judged, and only if that has no fault. Its positions are numbered as they stand, counting any repeats.
 - If no problem is left, or no replacement is found, the exit code is 1 even with `--check`.
 - A replacement is chosen as any seeded problem is, so it favors a sacrifice, and then a solution that differs from the sheet's others and from the one that it replaces.

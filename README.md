@@ -47,7 +47,7 @@ In the file, delete a problem, move it, or type in one from a book:
 
 A position is rows of points from the top left corner: `X` is black, `O` white, `T` marked white and `.` empty. Missing points are empty. Blank lines separate positions. Spaces, carriage returns and lines that start with `#` are ignored. The corner is a1, with b1 to its right.
 
-Each position is set in the fewest moves that force the capture. It needn't have a sacrifice, two marked stones, three empty points or two wrong tries, and a wrong try may take several diagrams. `--from` works with `--only`, `--out` and `--text`, but not with `--seed`, `--count` or `--moves`. `--text` doesn't go with `--only`, and `--report` takes no option but `--from`. For the file above, it prints:
+Each position is set in the fewest moves that force the capture. It needn't have a sacrifice, two marked stones, three empty points or two wrong tries, and a wrong try may take several diagrams. `--from` works with `--only`, `--out` and `--text`, but not with `--seed`, `--count` or `--moves`. `--text` doesn't go with `--only`, and `--report` takes no option but `--from`. `--out` can't name the `--from` file, by any path or link, even with `--text`. For the file above, it prints:
 
     1. Capture in 4 moves, starting at b1
     2. several starts: a2 b1 b2
@@ -128,6 +128,10 @@ The file to avoid:
 - A seeded problem that isn't used stays in its place, with the same answers. A used one gives its place to one of the same length.
 - If no replacement is found, or no problem is left, the exit code is 1, and no sheet is printed or saved. Nor is one if `--check` doesn't match its six digits.
 - A repeat within the file is no fault. The code that judges the file is proved never to call it one. That the command uses that code is only tested.
+
+Your files:
+
+- `--out` saves nothing until the system has said that it's a different file from each one that the run has read. That this sees through other paths and links is only tested, by test/keep_files.sh.
 
 The rules of go:
 

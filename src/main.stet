@@ -147,10 +147,7 @@ fn make_from_file(options: Options, file: cli.File) -> u8 {
   claim if compose.without_used returned [] { result == 1 }
   claim if options.report { io.save_or_print never called }
 
-  positions = read_positions(file, if options.text { none } else { options.out }) catch e {
-    return e.exit_code
-  }
-
+  positions = read_positions(file, options.out) catch e { return e.exit_code }
   name = file.text()
   if positions.is_empty() { return io.report(2, "cornered: {name} has no position") }
 
@@ -199,8 +196,10 @@ fn read_positions(file: cli.File, out: cli.File?) -> List<Position> {
   name = file.text()
   contents = io.read(file.path()) catch e { fail reported(2, "cornered: couldn't read {e}") }
   if out is some(saved) {
-    // If this can't be told, the save fails too, and says why.
-    is_same = io.is_same_file(file.path(), saved.path()) catch _ { false }
+    is_same = io.is_same_file(file.path(), saved.path()) catch e {
+      fail reported(3, "cornered: couldn't write the sheet: {e}")
+    }
+
     if is_same {
       fail reported(2, "cornered: the sheet would replace the positions in {name}")
     }
@@ -214,8 +213,7 @@ fn read_positions(file: cli.File, out: cli.File?) -> List<Position> {
   }
 }
 
-// The problems in the file to avoid, if there is one. Not even text is saved over that, since it's
-// the club's record.
+// The problems in the file to avoid, if there is one.
 fn read_used(options: Options) -> List<Exercise> {
   claim before read_positions(given, _) { options.avoid == given }
   claim if options.avoid is none { succeeds and result.is_empty() }
