@@ -120,6 +120,16 @@ test "each part shows the exercises as they were given, and in that order" {
     == exercises.map(exercise => exercise.problem.board)
 }
 
+test "every sheet asks to be printed at the paper's width, straight after its title" {
+  source = each(Source.seeded(Recipe { seed: 7, count: 1 }, none), :file("club.txt", "used.txt"))
+  svg = draw([samples.snapback()], source, each(none, Part.problems, Part.answers))
+  expect svg.lines()[2..5] == [
+    "<title>Capture the Cornered Stones</title>",
+    `<style>@media print { svg:root { width: 100%; height: auto } }</style>`,
+    "<defs>",
+  ]
+}
+
 test "the longest foot fits on the page" {
   recipe = Recipe { seed: Int.min_value(), count: Int.max_value(), moves: 5 }
   expect page.read(draw([samples.snapback()], :seeded(recipe, none), none)).is_tidy()
