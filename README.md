@@ -14,6 +14,12 @@ No option may be given twice. `--moves` counts Black's moves, from 1 to 5. On fo
 
 The exit code is 1 if it runs out of new problems or a file's have all been used, 2 for a wrong option or a file that can't be used, 3 if the output can't be written, and 4 if a file's positions have a fault or have changed.
 
+## Printing
+
+Open the SVG file in Chromium, and print it with the default settings. The sheet is scaled so that its whole width is on the paper, whether that's Letter or A4.
+
+The program can't know the paper's length, so a page may end inside a diagram. Look at the preview first. A handout of six problems fits on one page.
+
 ## Making the answers from a handout
 
 The foot of every sheet gives the options that chose its problems:
@@ -168,6 +174,8 @@ That the same options keep giving the same problems and answers is tested on sam
 - src/compose.tests has checksums of the exercises that 200,000 corners give at each length, in order of rank, of long sheets from a short search, and of one with replacements. It also fixes the size and number of the batches.
 
 Other tests cover the size of the room, the preference for sacrifices, the fold line and the options, and that the foot of a handout makes it again, with its answers. They also check that a sheet that's saved as text comes back the same but for its foot, that a shell reads an odd file name back from the foot, and that the six digits of some sample files never change. For `--avoid`, they cover the messages about a file that's faulty or can't be read, that it's never saved over, and that a foot makes the same sheet or nothing. test/avoid.sh runs a few weeks with the built program, and then avoids 3,600 positions.
+
+test/print.sh has Chromium print each kind of sheet on Letter and A4, and checks that its whole width is on every page. It's skipped without Chromium and Python. No other browser is tried.
 
 ## The code
 

@@ -164,6 +164,9 @@ fn foot(words: Str) -> Block {
   Block { ..line, shapes: "<g transform=\"scale({scale.to_fixed(4)})\">\n{line.shapes}</g>\n" }
 }
 
+// Scales a printed sheet to the paper's width. `:root` leaves alone one that's part of a web page.
+const print_style: Html = `<style>@media print { svg:root { width: 100%; height: auto } }</style>`
+
 // Returns an SVG file with both parts, or with `only` one. The source goes at the foot.
 pub fn draw(exercises: [Exercise], source: Source, only: Part?) -> Text {
   name = "Capture the Cornered Stones"
@@ -185,6 +188,7 @@ pub fn draw(exercises: [Exercise], source: Source, only: Part?) -> Text {
     <svg xmlns="http://www.w3.org/2000/svg" width="{sheet_width}" height="{height}"
       viewBox="0 0 {sheet_width} {height}" font-family="Helvetica, Arial, sans-serif">
     <title>{name}</title>
+    {print_style}
     {picture.definitions}<rect width="{sheet_width}" height="{height}" fill="#ffffff"/>
     {content.at(margin, margin)}</svg>
 
