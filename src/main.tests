@@ -630,3 +630,16 @@ test "text isn't saved over the file that it's made from" with scenarios {
     }
   })
 }
+
+test "lines that end in a carriage return are read, in either file" with scenarios {
+  weeks = "# week 1\n{three_in_a_row}\n# week 2\n{bent_three}\n".replace("\n", "\r")
+  with_tool(() => {
+    write_file("book.txt", book)
+    write_file("used.txt", "{weeks}# week 3\n{in_atari}\n")
+    expect run_command("--from book.txt --avoid used.txt --text")
+      == CommandResult { stdout: "# 1. Capture in 5 moves\n...T.X\nTTTTXX\nXXXXX.\n\n" }
+
+    write_file("club.txt", book.replace("\n", "\r"))
+    expect run_command("--from club.txt --text") == run_command("--from book.txt --text")
+  })
+}
