@@ -67,3 +67,42 @@ test "any bytes are read or refused" (file: List<u8>) {
     line.first_where(symbol => symbol is not ' ' | '\r') is none | some('#')
   })
 }
+
+table LineEnd | text: Str {
+  feed        | "\n"
+  windows     | "\r\n"
+  doubled     | "\r\r\n"
+  old_mac     | "\r"
+}
+
+table Piece | lines: Str {
+  atari     | "TT.X/XXXX/"
+  annotated | "TT.X/# a note/XXXX/ "
+  column    | "O/./X/"
+  heading   | "# 1. TTX"
+  gap       | ""
+}
+
+table position_in(piece: Piece) -> Position? {
+  :atari or :annotated => in_atari
+  :column              => Position { board: model.board("O . X") }
+  :heading or :gap     => none
+}
+
+test "every position is read, and every line is counted, however the lines end" (
+  pieces: List<Piece>,
+  ends: [LineEnd; 7],
+) {
+  lines = pieces.flat_map(piece => piece.lines.split('/').list())
+  var file = ""
+  for index, line in lines {
+    end = ends[index % ends.size]
+
+    // With nothing between them, these two ends would be one.
+    if line.is_empty() and file.ends_with("\r") and end != :old_mac { file.add(" ") }
+    file.add("{line}{end.text}")
+  }
+
+  expect read(file) == pieces.filter_map(position_in)
+  expect read("{file}W") fails WrongCharacter { line_number: lines.size + 1 }
+}
