@@ -19,6 +19,7 @@ None.
 13. No problem on a sheet repeats one in the file to avoid, even mirrored, with other marks or in another wall.
 14. A seeded problem that isn't used stays in its place, with the same answers. A used one gives its place to a new one of the same length.
 15. `--out` never saves over a file that the same run reads positions from, by whatever path or link it's named.
+16. Every position in a file that's named is read, whatever its line ends, or else the teacher is told why not and nothing is made.
 
 ## Other rules
 - An option that's given twice is refused, even with the same value or none. The message gives its long name. `--help` just prints the help, however often it's given.

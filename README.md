@@ -51,7 +51,9 @@ In the file, delete a problem, move it, or type in one from a book:
     TTTX
     XXXX
 
-A position is rows of points from the top left corner: `X` is black, `O` white, `T` marked white and `.` empty. Missing points are empty. Blank lines separate positions. Spaces, carriage returns and lines that start with `#` are ignored. The corner is a1, with b1 to its right.
+A position is rows of points from the top left corner: `X` is black, `O` white, `T` marked white and `.` empty. Missing points are empty. Blank lines separate positions. Spaces and lines that start with `#` are ignored. The corner is a1, with b1 to its right.
+
+A line ends with a line feed or a carriage return, and a file may mix them. Carriage returns just before a line feed are part of that one line end.
 
 Each position is set in the fewest moves that force the capture. It needn't have a sacrifice, two marked stones, three empty points or two wrong tries, and a wrong try may take several diagrams. `--from` works with `--only`, `--out` and `--text`, but not with `--seed`, `--count` or `--moves`. `--text` doesn't go with `--only`, and `--report` takes no option but `--from`. `--out` can't name the `--from` file, by any path or link, even with `--text`. For the file above, it prints:
 

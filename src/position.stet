@@ -69,11 +69,19 @@ fn Position.put(edit self, column: Size, row: Size, symbol: u8) {
   }
 }
 
+// A line ends at a carriage return, or at a line feed with any carriage returns just before it.
+fn lines_of(file: [u8]) -> List<[u8]> {
+  file.split('\n').list().flat_map(part => {
+    last = part.find_last_where(byte => byte != '\r') else -1
+    part[..last + 1].split('\r').list()
+  })
+}
+
 // Takes bytes, so that a comment may be in any encoding.
 pub fn read(file: [u8]) -> List<Position> {
   var positions = List<Position>(), row = 0
-  for index, line in file.split('\n').list() {
-    symbols = line.filter(symbol => symbol is not ' ' | '\r')
+  for index, line in lines_of(file) {
+    symbols = line.filter(symbol => symbol != ' ')
     if symbols.starts_with("#") { continue }
     if symbols.is_empty() {
       row = 0

@@ -27,10 +27,10 @@ test "what's written reads back" {
   expect read(write(exercises)) == exercises.map(exercise => Position.of(exercise))
 }
 
-test "spaces, carriage returns, comments and spare dots make no difference" {
+test "spaces, line ends, comments and spare dots make no difference" {
   file = each(
     "TT.X\nXXXX",
-    "\n\n T T . X \r\nXX\rXX\r\n  \r\n\n",
+    "\n\n T T . X \r\nXX XX\r\r\n  \r\n\n",
     "# one\nTT.X\n  # a comment isn't a blank line\nXXXX\n\n# TTX\n",
     "TT.X............\nXXXX\n{".\n".repeat(12)}",
   )
@@ -63,8 +63,8 @@ test "the first line with any other character is named" {
 
 test "any bytes are read or refused" (file: List<u8>) {
   positions = read(file) catch _ { return }
-  expect positions.is_empty() == file.split('\n').all(line => {
-    line.first_where(symbol => symbol is not ' ' | '\r') is none | some('#')
+  expect positions.is_empty() == file.replace("\r", "\n").split('\n').all(line => {
+    line.first_where(symbol => symbol != ' ') is none | some('#')
   })
 }
 
