@@ -643,3 +643,32 @@ test "lines that end in a carriage return are read, in either file" with scenari
     expect run_command("--from club.txt --text") == run_command("--from book.txt --text")
   })
 }
+
+test "a byte-order mark is ignored in either file, wherever joining has left it" with scenarios {
+  club = "\u{feff}# week 1\r\n...TX\r\nTTTTX\r\nXXXXX\r\n\r\n\u{feff}TT.X\r\r\nXXXX\r\r\n\r\r\n"
+    + "\u{feff}# week 3\r..TX\r.TTX\rTTXX\rXXX\r\r...T.X\rTTTTXX\rXXXXX\r\r"
+  with_tool(() => {
+    write_file("club.txt", club)
+    expect run_command("--from club.txt --report") == CommandResult {
+      stdout: "1. Capture in 4 moves, starting at b1\n2. Capture in 1 move, starting at c1\n"
+        + "3. Capture in 4 moves, starting at a1\n4. Capture in 5 moves, starting at b1\n",
+    }
+
+    write_file("book.txt", book)
+    expect_refusal(
+      "--from book.txt --avoid club.txt",
+      1,
+      "cornered: every problem in book.txt has been used\n",
+    )
+  })
+}
+
+test "the line with a wrong character is named, and not one with a byte-order mark" with scenarios {
+  with_tool(() => {
+    write_file("club.txt", "\u{feff}# two\r\nTT.X\r\r\nXXXX\r\r\r...TX\rTTTWX\rXXXXX\r")
+    expect run_command("--from club.txt --report") == CommandResult {
+      exit_code: 2,
+      stderr: "cornered: line 7 of club.txt has a character other than X, O, T or a dot\n",
+    }
+  })
+}

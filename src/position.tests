@@ -57,7 +57,7 @@ test "a position is too large if it has a stone beyond column f or row 5" {
 test "a file may have no position" { expect read(each("", " \r\n\n", "# TT.X\n# XXXX\n")) == [] }
 
 test "the first line with any other character is named" {
-  wrong = each("x", "\t", "#", "0", "é", "\u{feff}")
+  wrong = each("x", "\t", "#", "0", "é", "\u{fefe}")
   expect read("# one\r\nTT.X\n\n.........{wrong}\nW") fails WrongCharacter { line_number: 4 }
 }
 
