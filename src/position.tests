@@ -106,3 +106,29 @@ test "every position is read, and every line is counted, however the lines end" 
   expect read(file) == pieces.filter_map(position_in)
   expect read("{file}W") fails WrongCharacter { line_number: lines.size + 1 }
 }
+
+// The last two make a byte-order mark only if nothing stands between them.
+table Scrap  | bytes: [u8] {
+  stones     | "TX"
+  dot        | "."
+  hash       | "#"
+  feed       | "\n"
+  old_mac    | "\r"
+  mark_start | [0xef]
+  mark_end   | [0xbb, 0xbf]
+}
+
+type Outcome = positions(List<Position>) | wrong_line(Int)
+
+fn outcome(file: [u8]) -> Outcome {
+  :positions(read(file) catch e { return :wrong_line(e.line_number) })
+}
+
+test "a byte-order mark is read as a space would be, wherever it stands" (scraps: List<Scrap>) {
+  parts = scraps.map(scrap => copy scrap.bytes)
+  expect outcome(parts.join("\u{feff}")) == outcome(parts.join(" "))
+  for at in 0..=parts.size {
+    (before, after) = (parts[..at].join(""), parts[at..].join(""))
+    expect outcome(concat([before, "\u{feff}", after])) == outcome(concat([before, " ", after]))
+  }
+}
