@@ -51,7 +51,7 @@ In the file, delete a problem, move it, or type in one from a book:
     TTTX
     XXXX
 
-A position is rows of points from the top left corner: `X` is black, `O` white, `T` marked white and `.` empty. Missing points are empty. Blank lines separate positions. Spaces and lines that start with `#` are ignored. The corner is a1, with b1 to its right.
+A position is rows of points from the top left corner: `X` is black, `O` white, `T` marked white and `.` empty. Missing points are empty. Blank lines separate positions. Spaces, UTF-8 byte-order marks and lines that start with `#` are ignored. The corner is a1, with b1 to its right.
 
 A line ends with a line feed or a carriage return, and a file may mix them. Carriage returns just before a line feed are part of that one line end.
 

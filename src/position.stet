@@ -69,6 +69,9 @@ fn Position.put(edit self, column: Size, row: Size, symbol: u8) {
   }
 }
 
+// Some editors start a file with this, unseen, and joining files leaves it in the middle.
+const byte_order_mark = "\u{feff}"
+
 // A line ends at a carriage return, or at a line feed with any carriage returns just before it.
 fn lines_of(file: [u8]) -> List<[u8]> {
   file.split('\n').list().flat_map(part => {
@@ -81,7 +84,7 @@ fn lines_of(file: [u8]) -> List<[u8]> {
 pub fn read(file: [u8]) -> List<Position> {
   var positions = List<Position>(), row = 0
   for index, line in lines_of(file) {
-    symbols = line.filter(symbol => symbol != ' ')
+    symbols = line.replace(byte_order_mark, " ").filter(symbol => symbol != ' ')
     if symbols.starts_with("#") { continue }
     if symbols.is_empty() {
       row = 0

@@ -64,7 +64,7 @@ test "the first line with any other character is named" {
 test "any bytes are read or refused" (file: List<u8>) {
   positions = read(file) catch _ { return }
   expect positions.is_empty() == file.replace("\r", "\n").split('\n').all(line => {
-    line.first_where(symbol => symbol != ' ') is none | some('#')
+    line.replace("\u{feff}", " ").first_where(symbol => symbol != ' ') is none | some('#')
   })
 }
 
