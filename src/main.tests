@@ -672,3 +672,16 @@ test "the line with a wrong character is named, and not one with a byte-order ma
     }
   })
 }
+
+test "a file whose lines end in some other way isn't taken for one long comment" with scenarios {
+  source = each("--from club.txt", "--from book.txt --avoid club.txt")
+  with_tool(() => {
+    write_file("book.txt", book)
+    write_file("club.txt", "{in_atari}\n{spring.replace("\n", "\u{2028}")}")
+    expect_refusal(
+      source,
+      2,
+      "cornered: line 4 of club.txt has a line end other than a line feed or a carriage return\n",
+    )
+  })
+}
