@@ -107,6 +107,24 @@ test "every position is read, and every line is counted, however the lines end" 
   expect read("{file}W") fails WrongCharacter { line_number: lines.size + 1 }
 }
 
+test "with any of Unicode's line ends, every position is read or the file is refused" (
+  pieces: List<Piece>,
+  are_unusual: [Bool; 7],
+) {
+  unusual = each("\u{b}", "\u{c}", "\u{85}", "\u{2028}", "\u{2029}")
+  var file = ""
+  for index, line in pieces.flat_map(piece => piece.lines.split('/').list()) {
+    file.add("{line}{if are_unusual[index % are_unusual.size] { unusual } else { "\n" }}")
+  }
+
+  positions = read(file) catch _ {
+    expect file.contains(unusual)
+    return
+  }
+
+  expect positions == pieces.filter_map(position_in)
+}
+
 // The last two make a byte-order mark only if nothing stands between them.
 table Scrap  | bytes: [u8] {
   stones     | "TX"
