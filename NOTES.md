@@ -32,6 +32,7 @@ None.
 - If no problem is left, or no replacement is found, the exit code is 1 even with `--check`.
 - A replacement is chosen as any seeded problem is, so it favors a sacrifice, and then a solution that differs from the sheet's others and from the one that it replaces.
 - In a file, a comment doesn't part two positions, and may hold any bytes. Elsewhere a tab or a small letter is a wrong character, so a file in UTF-16 is refused. Dots beyond column f or row 5 do no harm.
+- A vertical tab, a form feed, U+0085, U+2028 or U+2029 doesn't end a line. In a comment it's harmless, unless a row of a position follows it. The file is then refused with exit code 2, since that row wouldn't be read.
 - Any stone or mark counts toward the six digits, even one in the wall. The file's name doesn't.
 - `--check` takes a whole number, and anything else is a wrong option. If the file has faults too, they're listed before the message that it has changed.
 - Only Black's moves count toward the stated number, and the sheet says so. A pass counts as a move.

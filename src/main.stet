@@ -5,7 +5,7 @@ import system
 import ./compose { Effort, NoReplacement, RanOut }
 import ./exercise { Exercise }
 import ./judge { Verdict }
-import ./position { Position }
+import ./position { Position, WrongCharacter, WrongLineEnd }
 import ./problem { MoveCount }
 import ./recipe { ProblemCount, Recipe }
 import ./sheet
@@ -206,10 +206,12 @@ fn read_positions(file: cli.File, out: cli.File?) -> List<Position> {
   }
 
   position.read(contents) catch e {
-    fail reported(
-      2,
-      "cornered: line {e.line_number} of {name} has a character other than X, O, T or a dot",
-    )
+    fail reported(2, match e {
+      WrongCharacter { line_number } =>
+        "cornered: line {line_number} of {name} has a character other than X, O, T or a dot"
+      WrongLineEnd { line_number } =>
+        "cornered: line {line_number} of {name} has a line end that isn't a line feed or a return"
+    })
   }
 }
 

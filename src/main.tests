@@ -681,7 +681,7 @@ test "a file whose lines end in some other way isn't taken for one long comment"
     expect_refusal(
       source,
       2,
-      "cornered: line 4 of club.txt has a line end other than a line feed or a carriage return\n",
+      "cornered: line 4 of club.txt has a line end that isn't a line feed or a return\n",
     )
   })
 }

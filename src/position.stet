@@ -52,6 +52,9 @@ pub fn write(exercises: [Exercise]) -> Text {
 }
 
 pub data WrongCharacter { line_number: Int }
+pub data WrongLineEnd { line_number: Int }
+
+fn is_symbol(byte: u8) -> Bool { byte is 'X' | 'O' | 'T' | '.' }
 
 fn Position.put(edit self, column: Size, row: Size, symbol: u8) {
   if symbol == '.' { return }
@@ -80,12 +83,26 @@ fn lines_of(file: [u8]) -> List<[u8]> {
   })
 }
 
+// Whether an editor may show a row on a line of its own, after one of Unicode's other line ends.
+fn hides_a_row(comment: [u8]) -> Bool {
+  var shown = copy comment
+  for end in ["\u{b}", "\u{c}", "\u{85}", "\u{2028}", "\u{2029}"] {
+    shown = shown.replace(end, "\n")
+  }
+
+  shown.split('\n').any(line => not line.is_empty() and line.all(is_symbol))
+}
+
 // Takes bytes, so that a comment may be in any encoding.
 pub fn read(file: [u8]) -> List<Position> {
   var positions = List<Position>(), row = 0
   for index, line in lines_of(file) {
     symbols = line.replace(byte_order_mark, " ").filter(symbol => symbol != ' ')
-    if symbols.starts_with("#") { continue }
+    if symbols.starts_with("#") {
+      if hides_a_row(symbols) { fail WrongLineEnd { line_number: index + 1 } }
+      continue
+    }
+
     if symbols.is_empty() {
       row = 0
       continue
@@ -93,7 +110,7 @@ pub fn read(file: [u8]) -> List<Position> {
 
     if row == 0 { positions.push(Position {}) }
     for column, symbol in symbols {
-      if symbol is not 'X' | 'O' | 'T' | '.' { fail WrongCharacter { line_number: index + 1 } }
+      if not is_symbol(symbol) { fail WrongCharacter { line_number: index + 1 } }
       positions[positions.size - 1].put(column, row, symbol)
     }
 

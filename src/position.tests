@@ -42,6 +42,12 @@ test "a comment may hold any bytes" {
   expect read(concat(["#", [u8(0xe9), 0, '\t'], "\nTT.X\nXXXX"])) == [in_atari]
 }
 
+test "a comment may hold another kind of line end, unless a row follows it" {
+  end = each("\u{b}", "\u{c}", "\u{85}", "\u{2028}", "\u{2029}")
+  expect read("# one{end}Two words{end}\nTT.X\nXXXX") == [in_atari]
+  expect read("\n# one{end}T T . X\nXXXX") fails WrongLineEnd { line_number: 2 }
+}
+
 test "a blank line parts two positions, and a row of dots doesn't" {
   expect read("TT.X\nXXXX\n \r\nTT.X\nXXXX") == [in_atari, in_atari]
   expect read("O\n.\nX") == [Position { board: model.board("O . X") }]
@@ -139,7 +145,7 @@ table Scrap  | bytes: [u8] {
 type Outcome = positions(List<Position>) | wrong_line(Int)
 
 fn outcome(file: [u8]) -> Outcome {
-  :positions(read(file) catch e { return :wrong_line(e.line_number) })
+  :positions(read(file) catch WrongCharacter(e) { return :wrong_line(e.line_number) })
 }
 
 test "a byte-order mark is read as a space would be, wherever it stands" (scraps: List<Scrap>) {
