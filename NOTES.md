@@ -51,3 +51,4 @@ None.
 - A sacrifice is a stone that Black plays in the solution and White then takes. A seeded problem of two or more moves lacks one only if two million random corners held no new problem with one. A used problem isn't new.
 - A sacrifice counts for more than variety, so two problems on a sheet may have the same solution.
 - No position appears twice on a sheet, even mirrored. Two are the same if they differ only in which stones are marked, or in the shape of the wall, which includes any black stones joined to it and any empty pockets in it. If no new one can be found, the program fails and writes nothing.
+- "Mirrored" means across the corner's diagonal alone. A position that's otherwise flipped, turned, or moved along the edge is a new problem, on one sheet, in `same as` and for `--avoid`.

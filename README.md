@@ -98,6 +98,8 @@ If you edit either file by hand, leave a blank line at its end, so that the next
 
 A problem is used if it's the `same as` one in that file, so a mirror, other marks or another wall doesn't make it new.
 
+Throughout, "mirrored" means across the corner's diagonal alone, so that rows become columns. A position that's otherwise flipped, turned, or moved along the edge is a new problem, since the edge and the wall play differently, and seeds must keep their problems.
+
 - On a seeded sheet, each used problem is replaced by a new one of the same length, and the others keep their places. After five terms, a sheet takes up to about six seconds.
 - With `--from book.txt`, that file is judged whole. Its used problems are then left out, and the rest are numbered from 1.
 - If no replacement is found, or no problem is left, the program says so and writes nothing.
@@ -150,7 +152,7 @@ The rules of go:
 
 - The proofs are about the positions and lines that the sheet is drawn from. The drawing is only tested.
 - The board is the 8 points by 8 nearest the corner, so "outside the wall" means the rest of those.
-- When two problems are compared, finding the black stones and empty pockets that belong to the wall is only tested. The same stones further along the edge count as a new problem.
+- When two problems are compared, finding the black stones and empty pockets that belong to the wall is only tested.
 - That the six digits of `--check` change when the problems do is only tested.
 - Reading the options, and reading and writing a file's text, are only tested.
 - The faults `too large`, `no escape` and both kinds of `depends on a ko` are only tested. So is which fault comes first, and that the report prints the one that was found.
@@ -176,6 +178,8 @@ That the same options keep giving the same problems and answers is tested on sam
 - src/compose.tests has checksums of the exercises that 200,000 corners give at each length, in order of rank, of long sheets from a short search, and of one with replacements. It also fixes the size and number of the batches.
 
 Other tests cover the size of the room, the preference for sacrifices, the fold line and the options, and that the foot of a handout makes it again, with its answers. They also check that a sheet that's saved as text comes back the same but for its foot, that a shell reads an odd file name back from the foot, and that the six digits of some sample files never change. For `--avoid`, they cover the messages about a file that's faulty or can't be read, that it's never saved over, and that a foot makes the same sheet or nothing. test/avoid.sh runs a few weeks with the built program, and then avoids 3,600 positions.
+
+src/position.tests draws files with every mix of line ends, and with byte-order marks anywhere, and checks that no position is lost. Each option is tested for being refused when it's given twice.
 
 test/print.sh has Chromium print each kind of sheet on Letter and A4, and checks that its whole width is on every page. It's skipped without Chromium and Python. No other browser is tried.
 

@@ -1,5 +1,7 @@
 # Reviews
 
+The owner has settled all seven questions below. README.md and NOTES.md give today's rules.
+
 ## 2027-01-09, at 2392c2b
 
 No bug was found.

@@ -685,3 +685,19 @@ test "a file whose lines end in some other way isn't taken for one long comment"
     )
   })
 }
+
+test "a used problem is new again if it's flipped, turned or moved along the edge" with scenarios {
+  (used, new) = each(
+    ("TTXX\n..OX\n.OOX\nOO.X\nXXXX\n", "OO.X\n.OOX\n..OX\nTTXX\nXXX.\n"),
+    ("TT.X\nXXXX\n", ".TTX\nXXXX\n"),
+    ("TT.X\nXXXX\n", ".X\nTX\nTX\nXX\n"),
+    ("TT.X\nXXXX\n", "XTT.X\nXXXXX\n"),
+  )
+
+  with_tool(() => {
+    write_file("used.txt", used)
+    write_file("book.txt", new)
+    run = run_command("--from book.txt --avoid used.txt --text")
+    expect run.exit_code == 0 and run.stdout.cut('\n').1 == "{new}\n"
+  })
+}
