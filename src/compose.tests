@@ -1,7 +1,7 @@
 import crc
 import ./line { Line }
 import ./model { Grid }
-import ./samples
+import ./samples { short_search }
 
 // Plays the line again by the model's rules, and returns where it ends.
 fn replay(start: Grid, line: Line) -> Grid {
@@ -52,8 +52,8 @@ test "playing outside the wall changes nothing" {
 }
 
 test "a problem needs at least two wrong tries" {
-  no_try = samples.exercise(".OX.OX O.OOOX XXXXXX", 2, target: 4)
-  one_try = samples.exercise("..OOOX OOXXXX .OX OOX XXX", 1, target: 2)
+  no_try = samples.exercise(".OX.TX O.TTTX XXXXXX", 2)
+  one_try = samples.exercise("..TTTX OOXXXX .OX OOX XXX", 1)
   two_tries = samples.exercise(samples.three_in_a_row, 4)
   exercises = [no_try, one_try, two_tries]
   expect exercises.map(exercise => exercise.refutations.size) == [0, 1, 2]
@@ -61,35 +61,35 @@ test "a problem needs at least two wrong tries" {
 }
 
 test "a problem is left out if even one wrong try needs a second diagram" {
-  exercise = samples.exercise("XXOX O.OX ..OX OOXX XXXX", 2, target: 24)
+  exercise = samples.exercise("XXOX O.OX ..OX TTXX XXXX", 2)
   expect exercise.refutations.map(line => line.diagrams().size) == [1, 2]
   expect not suits_beginners(exercise)
 }
 
 test "a mirror image counts as the same position and the same idea" {
   across = samples.exercise(samples.three_in_a_row, 4)
-  down = samples.exercise(".OX .OX .OX OOX XXX", 4)
-  bent = samples.exercise("..OX .OOX OOXX XXX", 4)
+  down = samples.exercise(samples.three_in_a_column, 4)
+  bent = samples.exercise(samples.bent_three, 4)
   expect is_same_position(across, down) and is_same_idea(across, down)
   expect not is_same_position(across, bent) and not is_same_idea(across, bent)
 }
 
 test "positions differ if only their white stones do" {
   // The black stones are the same, and are their own mirror image.
-  bent = samples.exercise("..OX .OOX OOOX XXXX", 4)
-  shifted = samples.exercise("..OX O.OX OOOX XXXX", 4)
+  bent = samples.exercise("..TX .TTX TTTX XXXX", 4)
+  shifted = samples.exercise("..TX T.TX TTTX XXXX", 4)
   expect not is_same_position(bent, shifted)
 }
 
 test "an empty pocket in the wall doesn't make a position new" {
-  pocket = samples.exercise(".OX.X .OXXX .OX OOX XXX", 4)
-  solid = samples.exercise(each(".OX .OX .OX OOX XXX", ".OXXX .OXXX .OX OOX XXX"), 4)
+  pocket = samples.exercise(".TX.X .TXXX .TX TTX XXX", 4)
+  solid = samples.exercise(each(samples.three_in_a_column, ".TXXX .TXXX .TX TTX XXX"), 4)
   expect is_same_position(pocket, solid) and is_same_position(solid, pocket)
 }
 
 test "positions differ if only a black stone among White's does" {
-  empty = samples.exercise(".X.OX OO.OX ..OXX OOOX XXXX", 2, target: 3)
-  filled = samples.exercise(".X.OX OO.OX X.OXX OOOX XXXX", 2, target: 3)
+  empty = samples.exercise(".X.TX OO.TX ..OXX OOOX XXXX", 2)
+  filled = samples.exercise(".X.TX OO.TX X.OXX OOOX XXXX", 2)
   expect not is_same_position(empty, filled) and not is_same_position(filled, empty)
 }
 
@@ -97,11 +97,11 @@ expect full_effort.corners_per_batch * full_effort.max_batches == 2_000_000
 
 test "a position that's on the sheet isn't chosen again, even if there's nothing else" {
   // Each call looks at the same few corners, so the problems among them are used up one by one.
-  brief = Effort { corners_per_batch: 500, max_batches: 1 }
+  one_batch = Effort { corners_per_batch: 500, max_batches: 1 }
   var chosen = List<Exercise>()
   loop {
     var rng = random.new(1)
-    found = next_exercise(edit rng, brief, 4, chosen) else break
+    found = next_exercise(edit rng, one_batch, 4, chosen) else break
     expect not chosen.any(other => other.problem.board == found.problem.board)
     chosen.push(found)
   }
@@ -111,11 +111,9 @@ test "a position that's on the sheet isn't chosen again, even if there's nothing
 
 test "a sacrifice outranks everything else" {
   sacrifice = samples.exercise(samples.three_in_a_row, 4)
-  plain = samples.exercise("..OX O.OX XOOX XXXX", 2)
+  plain = samples.exercise("..TX O.TX XTTX XXXX", 2)
   expect rank(sacrifice, chosen: [sacrifice]) > rank(plain, chosen: [sacrifice])
 }
-
-const short_search = Effort { corners_per_batch: 2000, max_batches: 20 }
 
 test "just the used problems are replaced, by new ones of the same length" (
   seed: Int,
@@ -151,7 +149,7 @@ test "a replacement isn't a problem from further down the sheet" {
 
 test "a used problem isn't kept for want of a replacement" {
   sheet = [samples.snapback(), samples.exercise(samples.three_in_a_row, 4)]
-  mirror = samples.exercise(".OX .OX .OX OOX XXX", 4)
+  mirror = samples.exercise(samples.three_in_a_column, 4)
   hopeless = Effort { corners_per_batch: 1, max_batches: 1 }
   expect replace_used(1, sheet, hopeless, used: [mirror]) fails NoReplacement { number: 2 }
   expect replace_used(1, sheet, hopeless, used: []) == sheet

@@ -2,11 +2,11 @@ import random
 import ./model
 import ./position
 import ./referee
+import ./samples { three_in_a_column, three_in_a_row }
 import ./sheet
 import ./teacher
 
-// Reads rows that are parted by spaces.
-fn written(picture: Str) -> Position { position.read(picture.replace(" ", "\n"))[0] }
+fn written(picture: Str) -> Position { position.read(samples.rows_of(picture))[0] }
 
 fn fault_in(picture: Str) -> Text {
   given = written(picture)
@@ -62,7 +62,7 @@ test judged_alone {
 }
 
 test "a repeat names the first problem like it, even mirrored or in another wall" {
-  expect judged(["...TX TTTTX XXXXX", ".TX .TX .TX TTX XXX", "...TX TTTTX XXXXX XXX"])
+  expect judged([three_in_a_row, three_in_a_column, "...TX TTTTX XXXXX XXX"])
     == ["Capture in 4 moves, starting at b1", "same as 1", "same as 1"]
 }
 

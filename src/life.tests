@@ -1,13 +1,14 @@
 import random
 import ./model { board }
 import ./points { point_at }
+import ./samples
 
 test "two separate eyes are life, even with a black stone inside one" {
   expect eyes(board(".OX.OX OOOOOX XXXXXX"), point_at(1, 0)) == [Points.of([0]), Points.of([2, 3])]
 }
 
 test "one large eye isn't life" {
-  expect eyes(board("...OX OOOOX XXXXX"), point_at(3, 0)) is none
+  expect eyes(samples.stones(samples.three_in_a_row).board(), point_at(3, 0)) is none
 }
 
 test "a false eye doesn't count" {
@@ -19,7 +20,7 @@ test "two groups can share their eyes" {
 }
 
 test "three points in a row live only by the middle one" {
-  grid = model.grid("...OX OOOOX XXXXX")
+  grid = samples.stones(samples.three_in_a_row)
   fight = Fight(grid.room(), point_at(3, 0))
   expect fight.moves.filter(move => lives_with(fight, grid.board(), move, 3)) == [:stone(1)]
 }

@@ -2,6 +2,7 @@
 import shlex
 import server/scenarios { CommandResult, read_file, run_command, write_file }
 import ./reader
+import ./samples { bent_three, file_of, in_atari, rows_of, square_four, three_in_a_row }
 import ./teacher
 
 fn with_tool(scene: fn()) { scenarios.run(main, autostart: false, scene) }
@@ -75,10 +76,7 @@ test "the foot of a handout makes it again, and makes its answers" with scenario
   })
 }
 
-// This settles for the best of a short search, so that many sheets can be tried.
-fn brief_main() -> u8 {
-  make_sheet(Effort { corners_per_batch: 2000, max_batches: 20 })
-}
+fn short_search_main() -> u8 { make_sheet(samples.short_search) }
 
 type FewProblems = Int where 1 <= it <= 3
 
@@ -88,7 +86,7 @@ test "any sheet is made again by its foot" (seed: Int?, count: FewProblems, move
   var typed = "-n {count}"
   if moves is some(given) { typed.add(" --moves={given}") }
   if seed is some(given) { typed.add(" --seed={given}") }
-  scenarios.run(brief_main, autostart: false, () => {
+  scenarios.run(short_search_main, autostart: false, () => {
     first = run_command(typed)
     expect first.exit_code == 0 and run_command(reader.foot(first.stdout)) == first
   })
@@ -158,9 +156,6 @@ test "running out of problems is reported, and nothing is written" with scenario
   })
 }
 
-const three_in_a_row = "...TX\nTTTTX\nXXXXX\n"
-const square_four = "..TX\n..TX\nTTTX\nXXXX\n"
-
 test "a file's positions make a sheet, in order, each in the fewest moves" with scenarios {
   with_tool(() => {
     write_file(
@@ -191,7 +186,7 @@ test "any sheet that's saved as text is made again but for its foot" (
   set_time_limit(120s)
   var typed = "--seed={seed} -n {count}"
   if moves is some(given) { typed.add(" --moves={given}") }
-  scenarios.run(brief_main, autostart: false, () => {
+  scenarios.run(short_search_main, autostart: false, () => {
     expect run_command("{typed} --text -o kept.txt") == CommandResult {}
     (first, again) = (run_command(typed).stdout, run_command("--from kept.txt").stdout)
     expect again.replace(reader.foot(again), reader.foot(first)) == first
@@ -202,7 +197,7 @@ test "only the faults are given if there are any, and nothing is printed or save
   options = each("", "--only problems", "--text", "-o new.svg", "-o old.svg")
   with_tool(() => {
     write_file("old.svg", "last week's sheet")
-    write_file("club.txt", "{three_in_a_row}\n{square_four}\n{three_in_a_row}")
+    write_file("club.txt", file_of([three_in_a_row, square_four, three_in_a_row]))
     expect run_command("--from club.txt {options}")
       == CommandResult { exit_code: 4, stderr: "2. several starts: a2 b1 b2\n3. same as 1\n" }
 
@@ -247,7 +242,7 @@ test "options that don't go together are refused" with scenarios {
   )
 
   with_tool(() => {
-    write_file("club.txt", three_in_a_row)
+    write_file("club.txt", rows_of(three_in_a_row))
     run = run_command(arguments)
     expect run.exit_code == 2 and run.stdout == "" and run.stderr.starts_with("cornered: --")
   })
@@ -257,7 +252,7 @@ test "options that don't go together are refused" with scenarios {
 fn expect_report(exit_code: u8, cases: [(Text, Text)]) {
   var file = "", report = ""
   for index, (picture, words) in cases {
-    file.add("{picture.replace(" ", "\n")}\n\n")
+    file.add("{rows_of(picture)}\n")
     report.add("{index + 1}. {words}\n")
   }
 
@@ -269,10 +264,10 @@ fn expect_report(exit_code: u8, cases: [(Text, Text)]) {
 
 test "a report gives each problem's length and start" with scenarios {
   expect_report(0, [
-    ("...TX TTTTX XXXXX", "Capture in 4 moves, starting at b1"),
+    (three_in_a_row, "Capture in 4 moves, starting at b1"),
     (".TXX O..X OOOX XXXX", "Capture in 3 moves, starting at c2"),
     ("OOO.TX ....TX .OO.XX OXXXX XX", "Capture in 5 moves, starting at d2"),
-    ("TT.X XXXX", "Capture in 1 move, starting at c1"),
+    (in_atari, "Capture in 1 move, starting at c1"),
     ("X..XTX XXXTTX TTTT.X XXXXXX", "Capture in 1 move, starting at e3"),
     (".O.OOX XOOOOX ..OOXX TTXXX XXX", "Capture in 2 moves, starting at b3"),
   ])
@@ -298,26 +293,24 @@ test "a report gives the faults in the play, and the repeats" with scenarios {
   expect_report(4, [
     ("....TX TTTTTX XXXXXX", "no capture"),
     ("...TX .TTTX TTXXX XXX", "depends on a ko"),
-    ("..TX ..TX TTTX XXXX", "several starts: a2 b1 b2"),
+    (square_four, "several starts: a2 b1 b2"),
     ("X.XTX ...TX TTTTX XXXXX", "no escape after a2 b1"),
-    ("...TX TTTTX XXXXX", "Capture in 4 moves, starting at b1"),
-    (".TX .TX .TX TTX XXX", "same as 5"),
+    (three_in_a_row, "Capture in 4 moves, starting at b1"),
+    (samples.three_in_a_column, "same as 5"),
     ("...TX TTTTX XXXXX XXX", "same as 5"),
-    ("..TX .TTX TTXX XXX", "Capture in 4 moves, starting at a1"),
+    (bent_three, "Capture in 4 moves, starting at a1"),
   ])
 }
-
-const in_atari = "TT.X\nXXXX\n"
 
 test "the foot makes a file's sheet again, whatever happens to its comments and spacing"
     with scenarios {
   part = each("", "--only problems", "--only answers")
   with_tool(() => {
-    write_file("club.txt", "{three_in_a_row}\n{in_atari}")
+    write_file("club.txt", file_of([three_in_a_row, in_atari]))
     first = run_command("--from=club.txt {part}")
     expect reader.foot(first.stdout) == "--from club.txt --check 019122"
 
-    write_file("club.txt", "# week 3\r\n{three_in_a_row}.\n\n\n T T . X . .\nXXXX")
+    write_file("club.txt", "# week 3\r\n{rows_of(three_in_a_row)}.\n\n\n T T . X . .\nXXXX")
     expect run_command("{reader.foot(first.stdout)} {part}") == first
   })
 }
@@ -325,10 +318,10 @@ test "the foot makes a file's sheet again, whatever happens to its comments and 
 test "nothing is written if the problems have changed since the foot was printed" with scenarios {
   options = each("--only answers", "--text", "-o old.svg")
   (now, faults) = each(
-    ("{in_atari}\n{three_in_a_row}", ""),
-    ("{three_in_a_row}", ""),
-    ("{three_in_a_row}X\n\n{in_atari}", ""),
-    ("{three_in_a_row}\n{in_atari}\n{square_four}", "3. several starts: a2 b1 b2\n"),
+    (file_of([in_atari, three_in_a_row]), ""),
+    (rows_of(three_in_a_row), ""),
+    (file_of(["{three_in_a_row} X", in_atari]), ""),
+    (file_of([three_in_a_row, in_atari, square_four]), "3. several starts: a2 b1 b2\n"),
   )
 
   with_tool(() => {
@@ -348,7 +341,7 @@ test "the foot makes a file's sheet again, whatever the file is called" with sce
   name =
     each("week 3.txt", "a   b ", "-3.txt", "--text", "Kim's \"<b>&amp;\"", "~", "#*;$x\\", "週")
   with_tool(() => {
-    write_file(name, in_atari)
+    write_file(name, rows_of(in_atari))
     first = run_command("--from={shlex.quote(name)}")
     expect first.exit_code == 0 and run_command(reader.foot(first.stdout)) == first
   })
@@ -356,10 +349,10 @@ test "the foot makes a file's sheet again, whatever the file is called" with sce
 
 test "a sheet isn't saved over the file that its foot names" with scenarios {
   with_tool(() => {
-    write_file("club.txt", in_atari)
+    write_file("club.txt", rows_of(in_atari))
     run = run_command("--from club.txt -o {each("club.txt", "./club.txt")}")
     expect run.exit_code == 2 and run.stderr.contains("would replace the positions")
-    expect read_file("club.txt") == in_atari
+    expect read_file("club.txt") == rows_of(in_atari)
 
     expect run_command("--from club.txt -o missing/club.txt").exit_code == 3
   })
@@ -394,16 +387,13 @@ test "a seeded problem is replaced even if it was used mirrored and in another w
 const three_weeks: Text = "# week 1\n.TX\n.TX\n.TX\nTTX\nXXX\n\n# week 2\nTT.OX\nXXXXX\n\n"
   + "# week 3, the first one again\n...TXX\nTTTTXX\nXXXXX\n"
 
-const other_marks = "OO.TX\nXXXXX\n"
-const bent_three = "..TX\n.TTX\nTTXX\nXXX\n"
+const other_marks = "OO.TX XXXXX"
+const five_moves = "...T.X TTTTXX XXXXX"
 
 test "a file's used problems are left out, and the rest are numbered from 1" with scenarios {
   with_tool(() => {
     write_file("used.txt", three_weeks)
-    write_file(
-      "book.txt",
-      "{three_in_a_row}\n{other_marks}\n{bent_three}\n...T.X\nTTTTXX\nXXXXX\n\n",
-    )
+    write_file("book.txt", file_of([three_in_a_row, other_marks, bent_three, five_moves]) + "\n")
     expect run_command("--from book.txt --avoid used.txt --text") == CommandResult {
       stdout: "# 1. Capture in 4 moves\n..TX\n.TTX\nTTXX\nXXX.\n\n"
         + "# 2. Capture in 5 moves\n...T.X\nTTTTXX\nXXXXX.\n\n",
@@ -428,7 +418,7 @@ test "nothing is written if a file has no problem left" with scenarios {
   arguments = each("--avoid used.txt", "--avoid book.txt", "--avoid used.txt --check 734174")
   with_tool(() => {
     write_file("used.txt", three_weeks)
-    write_file("book.txt", "{three_in_a_row}\n{other_marks}\n")
+    write_file("book.txt", "{file_of([three_in_a_row, other_marks])}\n")
     expect_refusal(
       "--from book.txt {arguments}",
       1,
@@ -461,7 +451,7 @@ test "a file is judged whole before its used problems are left out" with scenari
   used = each("used.txt", "missing.txt")
   with_tool(() => {
     write_file("used.txt", three_weeks)
-    write_file("book.txt", "{three_in_a_row}\n{bent_three}\n{three_in_a_row}\n")
+    write_file("book.txt", "{file_of([three_in_a_row, bent_three, three_in_a_row])}\n")
     expect_refusal("--from book.txt --avoid {used}", 4, "3. same as 1\n")
   })
 }
@@ -470,9 +460,13 @@ test "a file to avoid is refused if it has a fault or can't be read" with scenar
   source = each("--seed 7 --count 3", "--from book.txt")
   faulty = "those faults are in used.txt, the file to avoid"
   (used, exit_code, stderr): (Text?, u8, Text) = each(
-    ("{three_in_a_row}\n{square_four}", 4, "2. several starts: a2 b1 b2\ncornered: {faulty}\n"),
     (
-      "{in_atari}\n{in_atari}\nTTX\nXXX\n\n{square_four}",
+      file_of([three_in_a_row, square_four]),
+      4,
+      "2. several starts: a2 b1 b2\ncornered: {faulty}\n",
+    ),
+    (
+      file_of([in_atari, in_atari, "TTX XXX", square_four]),
       4,
       "3. a group has no liberty\n4. several starts: a2 b1 b2\ncornered: {faulty}\n",
     ),
@@ -485,7 +479,7 @@ test "a file to avoid is refused if it has a fault or can't be read" with scenar
   )
 
   with_tool(() => {
-    write_file("book.txt", bent_three)
+    write_file("book.txt", rows_of(bent_three))
     if used is some(text) { write_file("used.txt", text) }
     expect_refusal("{source} --avoid used.txt", exit_code, stderr)
   })
@@ -495,7 +489,7 @@ test "nothing is saved over the file to avoid, not even text" with scenarios {
   source = each("--seed 7", "--from book.txt")
   output = each("-o used.txt", "--text -o ./used.txt")
   with_tool(() => {
-    write_file("book.txt", bent_three)
+    write_file("book.txt", rows_of(bent_three))
     write_file("used.txt", three_weeks)
     expect run_command("{source} --avoid used.txt {output}") == CommandResult {
       exit_code: 2,
@@ -514,7 +508,7 @@ test "any seeded sheet loses just its used problems, and is made again by its fo
   set_time_limit(120s)
   var typed = "--seed={seed} -n 3"
   if moves is some(given) { typed.add(" --moves={given}") }
-  scenarios.run(brief_main, autostart: false, () => {
+  scenarios.run(short_search_main, autostart: false, () => {
     var used = ""
     for at, problem in run_command("{typed} --text").stdout.split_text("\n\n").list()[..3] {
       if are_used[at] { used.add("{problem}\n\n") }
@@ -537,8 +531,8 @@ test "any seeded sheet loses just its used problems, and is made again by its fo
 test "a foot makes its answers until the file to avoid changes its problems" with scenarios {
   set_time_limit(120s)
   (source, names) = each(("--seed 7 -n 1 --moves 3", "used"), ("--from book", "book or used"))
-  scenarios.run(brief_main, autostart: false, () => {
-    write_file("book", "{three_in_a_row}\n{bent_three}\n{in_atari}")
+  scenarios.run(short_search_main, autostart: false, () => {
+    write_file("book", file_of([three_in_a_row, bent_three, in_atari]))
     first = run_command("{source} --text").stdout.cut_text("\n\n").0 + "\n\n"
     write_file("used", first)
     handout = run_command("{source} --avoid used --only problems").stdout
@@ -546,7 +540,7 @@ test "a foot makes its answers until the file to avoid changes its problems" wit
     foot = reader.foot(handout)
 
     // More problems do no harm if they aren't on the sheet.
-    write_file("used", "{other_marks}\n{first}")
+    write_file("used", "{rows_of(other_marks)}\n{first}")
     answers = run_command("{foot} --only answers").stdout
     expect reader.foot(answers) == foot
     expect reader.pictures(handout) + reader.pictures(answers) == reader.pictures(whole)
@@ -563,7 +557,7 @@ test "a foot makes its answers until the file to avoid changes its problems" wit
   })
 }
 
-const spring: Text = "# week 1\n{three_in_a_row}\n{bent_three}\n"
+const spring: Text = "# week 1\n{file_of([three_in_a_row, bent_three])}\n"
 
 test "a second file doesn't take the place of the first" with scenarios {
   set_time_limit(120s)
@@ -574,7 +568,7 @@ test "a second file doesn't take the place of the first" with scenarios {
 
   with_tool(() => {
     write_file("spring.txt", spring)
-    write_file("autumn.txt", "# week 1\n{in_atari}\n")
+    write_file("autumn.txt", "# week 1\n{rows_of(in_atari)}\n")
     run = run_command(arguments)
     expect run.exit_code == 2 and run.stdout == "" and run.stderr.contains(name)
     expect read_file("spring.txt") == spring
@@ -600,7 +594,7 @@ test "any option that's given twice is refused, under either of its names" with 
   )
 
   with_tool(() => {
-    write_file("book.txt", in_atari)
+    write_file("book.txt", rows_of(in_atari))
     write_file("old.svg", "last week's sheet")
     run = run_command(arguments)
     expect run.exit_code == 2 and run.stdout == ""
@@ -609,8 +603,8 @@ test "any option that's given twice is refused, under either of its names" with 
   })
 }
 
-const book: Text = "# from the club's book, page 12\n{three_in_a_row}\n# an easy one\n{in_atari}\n"
-  + "{bent_three}\n...T.X\nTTTTXX\nXXXXX\n\n"
+const book: Text = "# from the club's book, page 12\n{rows_of(three_in_a_row)}\n"
+  + "# an easy one\n{file_of([in_atari, bent_three, five_moves])}\n"
 
 test "text isn't saved over the file that it's made from" with scenarios {
   options = each("--avoid used.txt --text -o ./book.txt", "--text -o book.txt")
@@ -624,7 +618,8 @@ test "text isn't saved over the file that it's made from" with scenarios {
 
     expect read_file("book.txt") == book
     expect run_command("--from book.txt --text") == CommandResult {
-      stdout: "# 1. Capture in 4 moves\n{three_in_a_row}\n# 2. Capture in 1 move\n{in_atari}\n"
+      stdout: "# 1. Capture in 4 moves\n{rows_of(three_in_a_row)}\n"
+        + "# 2. Capture in 1 move\n{rows_of(in_atari)}\n"
         + "# 3. Capture in 4 moves\n..TX\n.TTX\nTTXX\nXXX.\n\n"
         + "# 4. Capture in 5 moves\n...T.X\nTTTTXX\nXXXXX.\n\n",
     }
@@ -632,10 +627,10 @@ test "text isn't saved over the file that it's made from" with scenarios {
 }
 
 test "lines that end in a carriage return are read, in either file" with scenarios {
-  weeks = "# week 1\n{three_in_a_row}\n# week 2\n{bent_three}\n".replace("\n", "\r")
+  weeks = "# week 1\n{rows_of(three_in_a_row)}\n# week 2\n{rows_of(bent_three)}\n"
   with_tool(() => {
     write_file("book.txt", book)
-    write_file("used.txt", "{weeks}# week 3\n{in_atari}\n")
+    write_file("used.txt", "{weeks.replace("\n", "\r")}# week 3\n{rows_of(in_atari)}\n")
     expect run_command("--from book.txt --avoid used.txt --text")
       == CommandResult { stdout: "# 1. Capture in 5 moves\n...T.X\nTTTTXX\nXXXXX.\n\n" }
 
@@ -677,7 +672,7 @@ test "a file whose lines end in some other way isn't taken for one long comment"
   source = each("--from club.txt", "--from book.txt --avoid club.txt")
   with_tool(() => {
     write_file("book.txt", book)
-    write_file("club.txt", "{in_atari}\n{spring.replace("\n", "\u{2028}")}")
+    write_file("club.txt", "{rows_of(in_atari)}\n{spring.replace("\n", "\u{2028}")}")
     expect_refusal(
       source,
       2,

@@ -3,9 +3,10 @@ import ./reader
 import ./samples { three_in_a_row }
 
 test "a position reads back, with a triangle on each marked stone" {
-  board = model.board(three_in_a_row)
+  board = samples.stones(three_in_a_row).board()
   svg = of_position(board, board.white)
-  expect reader.pictures(svg.text()).map(picture => picture.solid) == [grid(three_in_a_row)]
+  expect reader.pictures(svg.text()).map(picture => picture.solid)
+    == [samples.stones(three_in_a_row)]
   expect reader.pictures(svg.text())[0].marked == [3, 8, 9, 10, 11]
 }
 

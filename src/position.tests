@@ -2,7 +2,7 @@ import ./model
 import ./samples
 
 test "a problem is written in the smallest rectangle that holds its stones" {
-  exercises = [samples.snapback(), samples.exercise(".OX OOX XXX", 1)]
+  exercises = [samples.snapback(), samples.exercise(".TX TTX XXX", 1)]
   expect write(exercises) == """
     # 1. Capture in 2 moves
     .O..OX
@@ -20,7 +20,10 @@ test "a problem is written in the smallest rectangle that holds its stones" {
     """
 }
 
-const in_atari = Position { board: model.board("OO.X XXXX"), marked: Points.of([0, 1]) }
+const atari_position = Position {
+  board: samples.stones(samples.in_atari).board(),
+  marked: Points.of([0, 1]),
+}
 
 test "what's written reads back" {
   exercises = [samples.snapback(), samples.exercise(samples.three_in_a_row, 4)]
@@ -35,21 +38,21 @@ test "spaces, line ends, comments and spare dots make no difference" {
     "TT.X............\nXXXX\n{".\n".repeat(12)}",
   )
 
-  expect read(file) == [in_atari]
+  expect read(file) == [atari_position]
 }
 
 test "a comment may hold any bytes" {
-  expect read(concat(["#", [u8(0xe9), 0, '\t'], "\nTT.X\nXXXX"])) == [in_atari]
+  expect read(concat(["#", [u8(0xe9), 0, '\t'], "\nTT.X\nXXXX"])) == [atari_position]
 }
 
 test "a comment may hold another kind of line end, unless a row follows it" {
   end = each("\u{b}", "\u{c}", "\u{85}", "\u{2028}", "\u{2029}")
-  expect read("# one{end}Two words{end}\nTT.X\nXXXX") == [in_atari]
+  expect read("# one{end}Two words{end}\nTT.X\nXXXX") == [atari_position]
   expect read("\n# one{end}T T . X\nXXXX") fails WrongLineEnd { line_number: 2 }
 }
 
 test "a blank line parts two positions, and a row of dots doesn't" {
-  expect read("TT.X\nXXXX\n \r\nTT.X\nXXXX") == [in_atari, in_atari]
+  expect read("TT.X\nXXXX\n \r\nTT.X\nXXXX") == [atari_position, atari_position]
   expect read("O\n.\nX") == [Position { board: model.board("O . X") }]
   expect read(".") == [Position {}]
 }
@@ -90,7 +93,7 @@ table Piece | lines: Str {
 }
 
 table position_in(piece: Piece) -> Position? {
-  :atari or :annotated => in_atari
+  :atari or :annotated => atari_position
   :column              => Position { board: model.board("O . X") }
   :heading or :gap     => none
 }

@@ -9,20 +9,21 @@ test "a position is a problem only at its exact length" {
 }
 
 test "a position with two winning starts is left out" {
-  expect problem("..OX OOOX XXXX", each(1..=4)) is none
+  expect problem("..TX TTTX XXXX", each(1..=4)) is none
 }
 
 test "a position that turns on a ko is left out" {
-  expect problem("O.OX XOOX .OXX OOX XXX", each(1..=4)) is none
+  expect problem("O.TX XTTX .TXX TTX XXX", each(1..=4)) is none
 }
 
 test "a position with a group that should have been removed is left out" {
-  expect problem("XO.OX OOOOX XXXXX", 1) is none
+  expect problem("XT.TX TTTTX XXXXX", 1) is none
 }
 
 test "a position is left out if its wall isn't secure" {
-  room = model.grid(three_in_a_row).room()
-  expect Problem.of(Fight(room, 3), model.board(three_in_a_row), 4) is not none
+  grid = samples.stones(three_in_a_row)
+  room = grid.room()
+  expect Problem.of(Fight(room, 3), grid.board(), 4) is not none
   expect Problem.of(Fight(room, 3), model.board("...OXO OOOOXO XXXXXO"), 4) is none
 }
 

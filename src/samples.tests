@@ -1,24 +1,44 @@
-// Well-known positions for the tests.
+// The positions and searches that the tests share. A picture is a position as a teacher writes it,
+// but with spaces between its rows.
+import ./compose { Effort }
 import ./exercise { Exercise }
-import ./model
-import ./points { Point }
+import ./model { Grid }
 import ./problem { Problem }
 import ./search { Fight }
 
 // Black plays in the middle, and gives up three stones to capture in four moves.
-pub const three_in_a_row = "...OX OOOOX XXXXX"
+pub const three_in_a_row = "...TX TTTTX XXXXX"
+pub const three_in_a_column = ".TX .TX .TX TTX XXX"
+pub const bent_three = "..TX .TTX TTXX XXX"
+pub const in_atari = "TT.X XXXX"
 
-// The stones to capture are the largest white group, unless a target is given.
-pub fn problem(picture: Str, limit: Int, target: Point? = none) -> Problem? {
-  grid = model.grid(picture)
-  largest = try grid.points('O').groups().max_by(group => group.count())
-  Problem.of(Fight(grid.room(), try (target else largest.first())), grid.board(), limit)
+// This has several starts, so it's no problem.
+pub const square_four = "..TX ..TX TTTX XXXX"
+
+// The marked stones have to be captured before they join White's main group.
+pub fn snapback() -> Exercise { exercise(".O..OX XOOOOX ..OOOX TTXXXX XXX", 2) }
+
+// A picture's stones, without their marks.
+pub fn stones(picture: Str) -> Grid { model.grid(picture.replace("T", "O")) }
+
+pub fn problem(picture: Str, limit: Int) -> Problem? {
+  target = model.grid(picture).points('T').first() else panic("the sample has marked stones")
+  grid = stones(picture)
+  Problem.of(Fight(grid.room(), target), grid.board(), limit)
 }
 
-pub fn exercise(picture: Str, limit: Int, target: Point? = none) -> Exercise {
-  found = problem(picture, limit, target) else panic("the sample is a problem")
+pub fn exercise(picture: Str, limit: Int) -> Exercise {
+  found = problem(picture, limit) else panic("the sample is a problem")
   Exercise.of(found) else panic("the sample has answers")
 }
 
-// The two stones at the bottom left are the ones to capture, before they join White's main group.
-pub fn snapback() -> Exercise { exercise(".O..OX XOOOOX ..OOOX OOXXXX XXX", 2, target: 24) }
+// A picture as it stands in a file, with each row on a line.
+pub fn rows_of(picture: Str) -> Text { "{picture.replace(" ", "\n")}\n" }
+
+// A file of these positions, with a blank line between each two.
+pub fn file_of(pictures: [Str]) -> Text { pictures.map(picture => rows_of(picture)).join("\n") }
+
+// These settle for the best of a few corners, so that a test can try many sheets. With the shorter
+// one, the problems are more varied than a real sheet's.
+pub const short_search = Effort { corners_per_batch: 2000, max_batches: 20 }
+pub const shorter_search = Effort { ..short_search, max_batches: 5 }

@@ -1,15 +1,16 @@
 import random
 import ./model
 import ./points { point_at }
+import ./samples
 
 fn winning_starts(picture: Str, target: Point, limit: Int, barred: Color) -> List<Move> {
-  grid = model.grid(picture)
+  grid = samples.stones(picture)
   fight = Fight(grid.room(), target)
   fight.moves.filter(move => fight.wins_with(grid.board(), move, limit, barred))
 }
 
 test "three points in a row fall to the middle one, in four moves and no fewer" {
-  picture = "...OX OOOOX XXXXX"
+  picture = samples.three_in_a_row
   barred = each(Color.all)
   expect winning_starts(picture, point_at(3, 0), 4, barred) == [:stone(point_at(1, 0))]
   expect winning_starts(picture, point_at(3, 0), 3, barred).is_empty()

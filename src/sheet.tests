@@ -1,10 +1,9 @@
-import ./compose { Effort }
 import ./judge
 import ./page
 import ./position
 import ./reader
 import ./recipe { Recipe }
-import ./samples
+import ./samples { short_search, shorter_search }
 import ./teacher
 
 fn sample_sheet(only: Part?) -> Text {
@@ -37,15 +36,11 @@ test "the blue is on White's eyes, and only where White has lived" {
     == [[], [], [], [], [0, 2], [0, 2]]
 }
 
-// A brief search settles for whatever it finds, so these problems are more varied than a real
-// sheet's.
-const brief = Effort { corners_per_batch: 2000, max_batches: 5 }
-
 test "a teacher finds nothing wrong with a long sheet of any length of problem" {
   set_time_limit(120s)
   limit = each(1..=5)
   recipe = Recipe { seed: 1, count: 12, moves: limit }
-  findings = teacher.check(draw(recipe.exercises(brief), :seeded(recipe, none), none))
+  findings = teacher.check(draw(recipe.exercises(shorter_search), :seeded(recipe, none), none))
   expect findings.limits == List.filled(12, limit)
 
   // The longest problems are the likeliest to have passes, and answers of several white moves.
@@ -59,14 +54,16 @@ test "a problem doesn't come twice with another wall around it" {
 
   // Each of these seeds finds a problem inside two different walls, and with 2 it's mirrored too.
   recipe = Recipe { seed: each(2, 5), count: 24, moves: 3 }
-  expect teacher.check(draw(recipe.exercises(brief), :seeded(recipe, none), none)).limits.size == 24
+  expect teacher.check(
+    draw(recipe.exercises(shorter_search), :seeded(recipe, none), none)
+  ).limits.size == 24
 }
 
 test "a teacher finds nothing wrong with a sheet from any seed" (seed: Int) {
   set_time_limit(120s)
   limit = seed.floor_mod(5) + 1
   recipe = Recipe { seed, count: 1, moves: limit }
-  exercises = recipe.exercises(Effort { ..brief, max_batches: 20 })
+  exercises = recipe.exercises(short_search)
   expect teacher.check(draw(exercises, :seeded(recipe, none), none)).limits == [limit]
 }
 
@@ -74,8 +71,8 @@ test "a teacher finds nothing wrong with positions that no seed would give" {
   set_time_limit(120s)
 
   // Each has the number of diagrams in its solution, and then in each wrong try.
-  (picture, diagram_counts) = each(
-    ("TT.X XXXX", [1]),
+  (picture, diagram_counts): (Str, List<Int>) = each(
+    (samples.in_atari, [1]),
     ("X.TX XXTX TTTX T.TX XXXX", [4]),
     (".O.OXX OOXXTX XOOO.X XXXXXX", [1, 4]),
     ("O.T.OX .XTXOX TTT.OX XXXXXX", [4, 3, 1, 3]),
@@ -86,7 +83,7 @@ test "a teacher finds nothing wrong with positions that no seed would give" {
     (".OO.TX O...TX X.XOXX OOOOX XXXXX", [2, 1, 1, 1, 1]),
   )
 
-  verdicts = judge.verdicts_on(position.read(picture.replace(" ", "\n")))
+  verdicts = judge.verdicts_on(position.read(samples.rows_of(picture)))
   exercises = judge.exercises_if_faultless(verdicts) else panic("the sample has no fault")
   svg = draw(exercises, :file("club.txt", none), none)
   expect teacher.check(svg, is_seeded: false).limits.size == 1
@@ -114,7 +111,7 @@ test "a fold line parts the problems from the answers, only when there are both"
 // What's recorded of old sheets is their exercises, so the drawing mustn't reorder or mirror those.
 test "each part shows the exercises as they were given, and in that order" {
   recipe = Recipe { seed: 1, count: 6 }
-  exercises = recipe.exercises(brief).reversed()
+  exercises = recipe.exercises(shorter_search).reversed()
   sections = reader.sections(draw(exercises, :seeded(recipe, none), each(Part.all)))
   expect sections.map(section => section.pictures[0].start().board())
     == exercises.map(exercise => exercise.problem.board)

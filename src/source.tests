@@ -6,12 +6,12 @@ fn foot_for(name: Str) -> Text { Source.file(name, none).options([samples.snapba
 // another program.
 test "the six digits are as ever, and follow the stones and the order" {
   long = samples.exercise(samples.three_in_a_row, 4)
-  short = samples.exercise("OO.X XXXX", 1)
+  short = samples.exercise(samples.in_atari, 1)
   expect check_of([long]) == 734174 and check_of([samples.snapback()]) == 564519
   expect check_of([short, long]) == 819565
   expect Source.file("a", none).options([long, short]) == "--from a --check 019122"
-  expect check_of([samples.exercise(".OX .OX .OX OOX XXX", 4)]) == 324442
-  expect check_of([samples.exercise("...OX OOOOX XXXXX XXX", 4)]) == 164102
+  expect check_of([samples.exercise(samples.three_in_a_column, 4)]) == 324442
+  expect check_of([samples.exercise("...TX TTTTX XXXXX XXX", 4)]) == 164102
 }
 
 test foot_for {
