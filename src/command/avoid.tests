@@ -148,6 +148,18 @@ test "nothing is written if a file has no problem left" with scenarios {
   })
 }
 
+test "having no problem left is reported before the six digits are compared" with scenarios {
+  with_tool(() => {
+    write_file("book.txt", rows_of(three_in_a_row))
+    write_file("used.txt", rows_of(samples.three_in_a_column))
+    expect_refusal(
+      "--from book.txt --avoid used.txt --check 734174",
+      1,
+      "cornered: every problem in book.txt has been used\n",
+    )
+  })
+}
+
 test "a used problem is new again if it's flipped, turned or moved along the edge" with scenarios {
   (used, new) = each(
     ("TTXX ..OX .OOX OO.X XXXX", "OO.X .OOX ..OX TTXX XXX."),
@@ -161,5 +173,16 @@ test "a used problem is new again if it's flipped, turned or moved along the edg
     write_file("book.txt", rows_of(new))
     run = run_command("--from book.txt --avoid used.txt --text")
     expect run.exit_code == 0 and run.stdout.cut('\n').1 == "{rows_of(new)}\n"
+  })
+}
+
+test "a file's problem is left out if it's a used one mirrored, but not flipped or moved"
+    with scenarios {
+  with_tool(() => {
+    write_file("book.txt", file_of([in_atari, "XTT.X XXXXX", ".TTX XXXX"]))
+    write_file("used.txt", rows_of("TX TX .X XX"))
+    expect run_command("--from book.txt --avoid used.txt --text") == CommandResult {
+      stdout: "# 1. Capture in 1 move\nXTT.X\nXXXXX\n\n# 2. Capture in 1 move\n.TTX\nXXXX\n\n",
+    }
   })
 }

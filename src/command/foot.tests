@@ -131,3 +131,40 @@ test "a foot makes its answers until the file to avoid changes its problems" wit
     }
   })
 }
+
+test "the six digits are those of the problems that are left, once the used ones are out"
+    with scenarios {
+  with_tool(() => {
+    write_file("week 3.txt", "# page 12\n{file_of([bent_three, three_in_a_row])}")
+    write_file("used.txt", "# week 1\n..TX\n.TTX\nTTXX\nXXXX\n")
+    write_file("left.txt", rows_of(three_in_a_row))
+    foot = "--from 'week 3.txt' --avoid used.txt --check 734174"
+    expected = run_command("--from left.txt").stdout
+      .replace("--from left.txt --check 734174", foot.replace("'", "&#39;"))
+    expect run_command(foot) == CommandResult { stdout: expected }
+  })
+}
+
+test "a seeded sheet's six digits are compared even if nothing has been used" with scenarios {
+  set_time_limit(120s)
+  with_tool(() => {
+    write_file("used.txt", "# nothing yet\n")
+    expect run_command("--seed 7 --count 3 --avoid used.txt --check 000000 --text")
+      == CommandResult {
+        exit_code: 4,
+        stderr: "cornered: the problems in used.txt have changed since that sheet was made\n",
+      }
+  })
+}
+
+test "a file with a fault has changed, and the file to avoid isn't read" with scenarios {
+  with_tool(() => {
+    write_file("book.txt", file_of([three_in_a_row, square_four]))
+    expect_refusal(
+      "--from book.txt --avoid missing.txt --check 734174",
+      4,
+      "2. several starts: a2 b1 b2\n"
+        + "cornered: the problems in book.txt or missing.txt have changed since that sheet was made\n",
+    )
+  })
+}

@@ -62,6 +62,7 @@ test "any option that's given twice is refused, under either of its names" with 
     ("-o old.svg --out new.svg", "--out"),
     ("--out new.svg -o old.svg", "--out"),
     ("--text -o old.svg --text", "--text"),
+    ("--text --from book.txt --text", "--text"),
   )
 
   with_tool(() => {

@@ -15,9 +15,13 @@ test "a seed gives the same sheet, whether it's printed or saved" with scenarios
 }
 
 test "a sheet that can't be saved is reported" with scenarios {
+  source = each("-n 1 --moves 1", "--from book.txt")
   with_tool(() => {
-    run = run_command("-n 1 --moves 1 -o missing/sheet.svg")
-    expect run.exit_code == 3 and run.stderr.contains("couldn't write the sheet")
+    write_file("book.txt", rows_of(in_atari))
+    run = run_command("{source} -o missing/sheet.svg")
+    expect run.exit_code == 3 and run.stdout == ""
+    expect run.stderr.contains("couldn't write the sheet")
+    expect read_file("missing/sheet.svg") is none and read_file("book.txt") == rows_of(in_atari)
   })
 }
 
@@ -53,7 +57,7 @@ test "text isn't saved over the file that it's made from" with scenarios {
 }
 
 test "nothing is saved over the file to avoid, not even text" with scenarios {
-  source = each("--seed 7", "--from book.txt")
+  source = each("--seed 7", "--seed 7 --count 3", "--from book.txt")
   output = each("-o used.txt", "--text -o ./used.txt")
   with_tool(() => {
     write_file("book.txt", rows_of(bent_three))
