@@ -3,8 +3,10 @@ import parallel
 import random { Rng }
 import ./corner
 import ./exercise { Exercise }
-import ./points { Points, column_of, point_at, row_of, same_points_are_equal }
 import ./problem { MoveCount, Problem }
+import ./repeats {
+  all_differ, is_repeat_by_rule, mirrored, repeat_is_mutual, repeats_any, repeats_any_by_rule,
+}
 
 pub data RanOut { made: Int }
 pub data NoReplacement { number: Int }
@@ -47,70 +49,6 @@ fn appeal(exercise: Exercise) -> Int {
   merits.count(merit => merit)
 }
 
-// Reflects points in the diagonal through the corner.
-fn mirrored(set: Points) -> Points {
-  claim every point in 0..64 { result.has(point) == set.has(8 * (point % 8) + point / 8) }
-
-  Points.of(set.list().map(point => point_at(row_of(point), column_of(point))))
-}
-
-// Whether two exercises set the same problem, even mirrored. To be new, one has to differ from the
-// other where White is shut in. The shape of the wall makes no difference to a pupil.
-pub spec fn is_repeat(a: Exercise, b: Exercise) -> Bool {
-  opaque
-  looks_alike(a.problem, b.problem, false) or looks_alike(a.problem, b.problem, true)
-}
-
-spec fn looks_alike(a: Problem, b: Problem, is_mirrored: Bool) -> Bool {
-  every point in 0..64 {
-    other = if is_mirrored { 8 * (point % 8) + point / 8 } else { point }
-    if a.arena().has(point) or b.arena().has(other) {
-      a.board.black.has(point) == b.board.black.has(other)
-        and a.board.white.has(point) == b.board.white.has(other)
-    }
-  }
-}
-
-proof fn repeat_is_mutual(a: Exercise, b: Exercise) { claim is_repeat(a, b) == is_repeat(b, a) }
-
-// Whether the stones are the same all over both arenas, with `b` as it is or mirrored.
-fn is_alike(a: Problem, b: Problem, is_mirrored: Bool) -> Bool {
-  claim result == looks_alike(a, b, is_mirrored)
-
-  white = if is_mirrored { mirrored(b.board.white) } else { b.board.white }
-  proof same_points_are_equal(a.board.white, white)
-  if a.board.white != white { return false }
-
-  black = if is_mirrored { mirrored(b.board.black) } else { b.board.black }
-  arena = a.arena().plus(if is_mirrored { mirrored(b.arena()) } else { b.arena() })
-  proof same_points_are_equal(a.board.black.among(arena), black.among(arena))
-  a.board.black.among(arena) == black.among(arena)
-}
-
-pub fn is_same_position(a: Exercise, b: Exercise) -> Bool {
-  claim result == is_repeat(a, b)
-
-  is_alike(a.problem, b.problem, is_mirrored: false)
-    or is_alike(a.problem, b.problem, is_mirrored: true)
-}
-
-pub spec fn repeats_any(exercise: Exercise, others: [Exercise]) -> Bool {
-  any other in others { is_repeat(exercise, other) }
-}
-
-pub spec fn all_differ(exercises: [Exercise]) -> Bool {
-  every at, exercise in exercises {
-    every earlier in exercises[..at] { not is_repeat(exercise, earlier) }
-  }
-}
-
-// Whether the club has had this problem already.
-fn is_used(exercise: Exercise, used: [Exercise]) -> Bool {
-  claim result == repeats_any(exercise, used)
-
-  used.any(other => is_same_position(exercise, other))
-}
-
 // Whether two solutions are played on the same points, so that one would give the other away.
 fn is_same_idea(a: Exercise, b: Exercise) -> Bool {
   ours = a.solution.turns.map(turn => turn.placed())
@@ -140,7 +78,9 @@ fn next_exercise(
   used: [Exercise] = [],
 ) -> Exercise? {
   claim if result is some(found) {
-    found.problem.limit == limit and not repeats_any(found, chosen) and not repeats_any(found, used)
+    found.problem.limit == limit
+      and not repeats_any_by_rule(found, chosen)
+      and not repeats_any_by_rule(found, used)
   }
 
   var best: Exercise? = none
@@ -149,9 +89,11 @@ fn next_exercise(
     batch = parallel.filled_by(effort.corners_per_batch, index => candidate(seed, index, limit))
     for attempt in batch {
       found = attempt else continue
-      if chosen.any(other => is_same_position(found, other)) { continue }
+      if repeats_any(found, chosen) { continue }
       if best is some(rival) and rank(found, chosen) <= rank(rival, chosen) { continue }
-      if is_used(found, used) { continue }  // This comes last, since years of sheets may be used.
+
+      // This comes last, since years of sheets may be used.
+      if repeats_any(found, used) { continue }
       best = found
     }
 
@@ -186,9 +128,9 @@ pub fn compose(
 
 // Whether `now` may stand where `before` did.
 pub spec fn takes_place_of(now: Exercise, before: Exercise, used: [Exercise]) -> Bool {
-  not repeats_any(now, used)
+  not repeats_any_by_rule(now, used)
     and now.problem.limit == before.problem.limit
-    and (now == before or repeats_any(before, used))
+    and (now == before or repeats_any_by_rule(before, used))
 }
 
 // Gives each used problem's place to a new one of the same length, and leaves the others alone.
@@ -205,18 +147,18 @@ pub fn replace_used(
 
   claim if succeeds and all_differ(exercises) { all_differ(result) }
   claim if fails {
-    any exercise in exercises { repeats_any(exercise, used) }
+    any exercise in exercises { repeats_any_by_rule(exercise, used) }
   }
 
   var chosen = copy exercises
   for at, exercise in exercises {
-    if not is_used(exercise, used) { continue }
+    if not repeats_any(exercise, used) { continue }
 
     // Stream 0 chose the sheet itself.
     var rng = random.stream(seed, at + 1)
     found = next_exercise(edit rng, effort, exercise.problem.limit, chosen, used)
       else fail NoReplacement { number: at + 1 }
-    prove every other in chosen { not is_repeat(other, found) } by {
+    prove every other in chosen { not is_repeat_by_rule(other, found) } by {
       repeat_is_mutual(other, found)
     }
 
@@ -228,7 +170,7 @@ pub fn replace_used(
 
 // A teacher's used problems are just left out.
 pub fn without_used(exercises: [Exercise], used: [Exercise]) -> List<Exercise> {
-  claim result == exercises.filter(exercise => not repeats_any(exercise, used))
+  claim result == exercises.filter(exercise => not repeats_any_by_rule(exercise, used))
 
-  exercises.filter(exercise => not is_used(exercise, used))
+  exercises.filter(exercise => not repeats_any(exercise, used))
 }

@@ -1,6 +1,8 @@
 import crc
 import ./line { Line }
 import ./model { Grid }
+import ./points { Points }
+import ./repeats { is_repeat }
 import ./samples { short_search }
 
 // Plays the line again by the model's rules, and returns where it ends.
@@ -66,31 +68,11 @@ test "a problem is left out if even one wrong try needs a second diagram" {
   expect not suits_beginners(exercise)
 }
 
-test "a mirror image counts as the same position and the same idea" {
+test "a mirror image counts as the same idea" {
   across = samples.exercise(samples.three_in_a_row, 4)
   down = samples.exercise(samples.three_in_a_column, 4)
   bent = samples.exercise(samples.bent_three, 4)
-  expect is_same_position(across, down) and is_same_idea(across, down)
-  expect not is_same_position(across, bent) and not is_same_idea(across, bent)
-}
-
-test "positions differ if only their white stones do" {
-  // The black stones are the same, and are their own mirror image.
-  bent = samples.exercise("..TX .TTX TTTX XXXX", 4)
-  shifted = samples.exercise("..TX T.TX TTTX XXXX", 4)
-  expect not is_same_position(bent, shifted)
-}
-
-test "an empty pocket in the wall doesn't make a position new" {
-  pocket = samples.exercise(".TX.X .TXXX .TX TTX XXX", 4)
-  solid = samples.exercise(each(samples.three_in_a_column, ".TXXX .TXXX .TX TTX XXX"), 4)
-  expect is_same_position(pocket, solid) and is_same_position(solid, pocket)
-}
-
-test "positions differ if only a black stone among White's does" {
-  empty = samples.exercise(".X.TX OO.TX ..OXX OOOX XXXX", 2)
-  filled = samples.exercise(".X.TX OO.TX X.OXX OOOX XXXX", 2)
-  expect not is_same_position(empty, filled) and not is_same_position(filled, empty)
+  expect is_same_idea(across, down) and not is_same_idea(across, bent)
 }
 
 expect full_effort.corners_per_batch * full_effort.max_batches == 2_000_000
@@ -132,8 +114,8 @@ test "just the used problems are replaced, by new ones of the same length" (
     expect made.map(exercise => exercise.problem.limit) == [2, 4, 4, 5]
     for at, exercise in made {
       expect (exercise == plain[at]) == not are_used[at]
-      expect not used.any(other => is_same_position(exercise, other))
-      expect made.count(other => is_same_position(exercise, other)) == 1
+      expect not used.any(other => is_repeat(exercise, other))
+      expect made.count(other => is_repeat(exercise, other)) == 1
     }
 
     used.extend(made.filter(exercise => not plain.has(exercise)))
@@ -144,7 +126,7 @@ test "a replacement isn't a problem from further down the sheet" {
   first = samples.exercise(samples.three_in_a_row, 4)
   replacement = replace_used(1, [first], short_search, used: [first])[0]
   made = replace_used(1, [first, replacement], short_search, used: [first])
-  expect made[1] == replacement and not is_same_position(made[0], replacement)
+  expect made[1] == replacement and not is_repeat(made[0], replacement)
 }
 
 test "a used problem isn't kept for want of a replacement" {

@@ -1,13 +1,13 @@
 // Turns a teacher's positions into exercises, or says what's wrong with them.
 import ./board { Board, Color, Move }
 import ./captions
-import ./compose { is_repeat, is_same_position }
 import ./exercise { Exercise, max_moves_to_live }
 import ./fault { Fault, name_of }
 import ./life
 import ./points { Points, joined_group_is_whole }
 import ./position { Position }
 import ./problem { MoveCount, Problem, max_moves }
+import ./repeats { is_repeat, is_repeat_by_rule }
 import ./search { Fight }
 import ./wall
 
@@ -131,7 +131,7 @@ fn exercise_in(position: Position) -> Exercise {
 pub type Verdict = faultless(Exercise) | faulty(Fault)
 
 spec fn Verdict.is_like(self, exercise: Exercise) -> Bool {
-  self is :faultless(other) and is_repeat(exercise, other)
+  self is :faultless(other) and is_repeat_by_rule(exercise, other)
 }
 
 fn verdict_on(position: Position, earlier: [Verdict]) -> Verdict {
@@ -148,9 +148,7 @@ fn verdict_on(position: Position, earlier: [Verdict]) -> Verdict {
   }
 
   exercise = exercise_in(position) catch fault { return :faulty(fault) }
-  twin = earlier.find_where(
-    verdict => verdict is :faultless(other) and is_same_position(exercise, other)
-  )
+  twin = earlier.find_where(verdict => verdict is :faultless(other) and is_repeat(exercise, other))
   if twin is some(index) { :faulty(:same_as(index + 1)) } else { :faultless(exercise) }
 }
 

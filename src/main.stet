@@ -8,6 +8,7 @@ import ./judge { Verdict }
 import ./position { Position, WrongCharacter, WrongLineEnd }
 import ./problem { MoveCount }
 import ./recipe { ProblemCount, Recipe }
+import ./repeats { repeats_any_by_rule }
 import ./sheet
 import ./source { Source, check_of }
 
@@ -74,7 +75,7 @@ fn make_sheet(effort: Effort) -> u8 {
   claim before write_sheet(options, exercises, _) {
     any read_used(given) returned used {
       given.avoid == options.avoid
-        and every exercise in exercises { not compose.repeats_any(exercise, used) }
+        and every exercise in exercises { not repeats_any_by_rule(exercise, used) }
     }
   }
 

@@ -2,6 +2,7 @@
 import ./compose { Effort }
 import ./exercise { Exercise }
 import ./problem { MoveCount }
+import ./repeats
 
 pub type ProblemCount = Int where it >= 1
 
@@ -23,8 +24,8 @@ pub fn Recipe.exercises(self, effort: Effort, used: [Exercise] = []) -> List<Exe
     uses nothing {
   claim if succeeds {
     result.size == @count
-      and compose.all_differ(result)
-      and every exercise in result { not compose.repeats_any(exercise, used) }
+      and repeats.all_differ(result)
+      and every exercise in result { not repeats.repeats_any_by_rule(exercise, used) }
   }
 
   // Each problem has the place and length of one on the usual sheet, and is that one unless it's
