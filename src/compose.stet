@@ -4,12 +4,9 @@ import random { Rng }
 import ./corner
 import ./exercise { Exercise }
 import ./problem { MoveCount, Problem }
-import ./repeats {
-  all_differ, is_repeat_by_rule, mirrored, repeat_is_mutual, repeats_any, repeats_any_by_rule,
-}
+import ./repeats { all_differ, mirrored, repeats_any, repeats_any_by_rule }
 
 pub data RanOut { made: Int }
-pub data NoReplacement { number: Int }
 
 // How many random corners to try for each exercise, before settling for the best or giving up.
 pub data Effort { corners_per_batch: Size, max_batches: Size }
@@ -70,7 +67,7 @@ fn rank(exercise: Exercise, chosen: [Exercise]) -> Rank {
 }
 
 // Searches batches of corners until one has a new sacrifice, and returns the best that it saw.
-fn next_exercise(
+pub fn next_exercise(
   edit rng: Rng,
   effort: Effort,
   limit: MoveCount,
@@ -124,53 +121,4 @@ pub fn compose(
   }
 
   chosen
-}
-
-// Whether `now` may stand where `before` did.
-pub spec fn takes_place_of(now: Exercise, before: Exercise, used: [Exercise]) -> Bool {
-  not repeats_any_by_rule(now, used)
-    and now.problem.limit == before.problem.limit
-    and (now == before or repeats_any_by_rule(before, used))
-}
-
-// Gives each used problem's place to a new one of the same length, and leaves the others alone.
-pub fn replace_used(
-  seed: Int,
-  exercises: [Exercise],
-  effort: Effort,
-  used: [Exercise],
-) -> List<Exercise> {
-  claim if succeeds {
-    result.size == exercises.size
-      and every at, exercise in result { takes_place_of(exercise, exercises[at], used) }
-  }
-
-  claim if succeeds and all_differ(exercises) { all_differ(result) }
-  claim if fails {
-    any exercise in exercises { repeats_any_by_rule(exercise, used) }
-  }
-
-  var chosen = copy exercises
-  for at, exercise in exercises {
-    if not repeats_any(exercise, used) { continue }
-
-    // Stream 0 chose the sheet itself.
-    var rng = random.stream(seed, at + 1)
-    found = next_exercise(edit rng, effort, exercise.problem.limit, chosen, used)
-      else fail NoReplacement { number: at + 1 }
-    prove every other in chosen { not is_repeat_by_rule(other, found) } by {
-      repeat_is_mutual(other, found)
-    }
-
-    chosen[at] = found
-  }
-
-  chosen
-}
-
-// A teacher's used problems are just left out.
-pub fn without_used(exercises: [Exercise], used: [Exercise]) -> List<Exercise> {
-  claim result == exercises.filter(exercise => not repeats_any_by_rule(exercise, used))
-
-  exercises.filter(exercise => not repeats_any(exercise, used))
 }

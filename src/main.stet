@@ -2,7 +2,8 @@
 import cli
 import io
 import system
-import ./compose { Effort, NoReplacement, RanOut }
+import ./avoid { NoReplacement }
+import ./compose { Effort, RanOut }
 import ./exercise { Exercise }
 import ./judge { Verdict }
 import ./position { Position, WrongCharacter, WrongLineEnd }
@@ -66,7 +67,7 @@ fn main() -> u8 {
 
 fn make_sheet(effort: Effort) -> u8 {
   // If the problems run out, that's reported, and no sheet is printed or saved.
-  claim if compose.compose failed _ or compose.replace_used failed _ { result == 1 }
+  claim if compose.compose failed _ or avoid.replace_used failed _ { result == 1 }
   claim before io.save_or_print(_, _) {
     Recipe.exercises returned _ or judge.verdicts_on returned _
   }
@@ -101,7 +102,7 @@ fn make_sheet(effort: Effort) -> u8 {
     if foot is :seeded(recipe, _) {
       Recipe.exercises(recipe, _, _) returned drawn
     } else {
-      any compose.without_used(judged, _) returned left {
+      any avoid.without_used(judged, _) returned left {
         left == drawn and judge.exercises_if_faultless returned some(judged)
       }
     }
@@ -131,21 +132,21 @@ fn make_from_file(options: Options, file: cli.File) -> u8 {
   // A sheet has the problems that the file was judged to hold, but for the used ones, and matches
   // any `--check`.
   claim before judge.verdicts_on(positions) { position.read returned positions }
-  claim before compose.without_used(judged, used) {
+  claim before avoid.without_used(judged, used) {
     read_used returned used and any judge.verdicts_on returned verdicts {
       judge.exercises_if_faultless(verdicts) returned some(judged)
     }
   }
 
   claim before write_sheet(_, exercises, _) {
-    compose.without_used returned exercises
+    avoid.without_used returned exercises
       and not exercises.is_empty()
       and (options.check is none or options.check == check_of(exercises))
   }
 
   claim never uses files except [write_sheet, io.read, io.is_same_file]
   claim if judge.exercises_if_faultless returned none { result == 4 }
-  claim if compose.without_used returned [] { result == 1 }
+  claim if avoid.without_used returned [] { result == 1 }
   claim if options.report { io.save_or_print never called }
 
   positions = read_positions(file, options.out) catch e { return e.exit_code }
@@ -163,7 +164,7 @@ fn make_from_file(options: Options, file: cli.File) -> u8 {
   }
 
   used = read_used(options) catch e { return e.exit_code }
-  exercises = compose.without_used(judged, used)
+  exercises = avoid.without_used(judged, used)
   if exercises.is_empty() {
     return io.report(1, "cornered: every problem in {name} has been used")
   }

@@ -1,4 +1,5 @@
 // The options that choose a sheet's problems.
+import ./avoid
 import ./compose { Effort }
 import ./exercise { Exercise }
 import ./problem { MoveCount }
@@ -38,11 +39,10 @@ pub fn Recipe.exercises(self, effort: Effort, used: [Exercise] = []) -> List<Exe
     last compose.compose returned usual
       and usual.size == result.size
       and every at, exercise in result {
-        usual[at].problem.limit == @limit_of(at)
-          and compose.takes_place_of(exercise, usual[at], used)
+        usual[at].problem.limit == @limit_of(at) and avoid.takes_place_of(exercise, usual[at], used)
       }
   }
 
   usual = compose.compose(@seed, @count, effort, index => @limit_of(index))
-  compose.replace_used(@seed, usual, effort, used)
+  avoid.replace_used(@seed, usual, effort, used)
 }
