@@ -4,6 +4,7 @@ import ./position
 import ./referee
 import ./samples { three_in_a_column, three_in_a_row }
 import ./sheet
+import ./source { Files, Source }
 import ./teacher
 
 fn written(picture: Str) -> Position { position.read(samples.rows_of(picture))[0] }
@@ -99,7 +100,7 @@ fn checked_verdict(picture: Str) -> Verdict {
   verdict = verdict_on(written(picture), earlier: [])
   expect (picture, verdict.words()) == (picture, referee.words_on(picture))
   if verdict is :faultless(exercise) {
-    svg = sheet.draw([exercise], :file("club.txt", none), none)
+    svg = sheet.draw([exercise], Source { files: Files { from: "club.txt" } }, none)
     expect teacher.check(svg, is_seeded: false).limits == [exercise.problem.limit]
   }
 

@@ -11,7 +11,7 @@ import ./problem { MoveCount }
 import ./recipe { ProblemCount, Recipe }
 import ./repeats { repeats_any_by_rule }
 import ./sheet
-import ./source { Source, check_of }
+import ./source { Files, Source, check_of }
 
 // Makes an SVG sheet of beginners' go problems, with their answers.
 data Options {
@@ -29,7 +29,7 @@ data Options {
   where from is none or seed is none and count is none and moves is none,
     "--from can't be used with --seed, --count or --moves",
     from is not none or not report, "--report needs --from",
-    from is not none or avoid is not none or check is none, "--check needs --from or --avoid",
+    check is none or files_named(from, avoid).need_check(), "--check needs --from or --avoid",
     not report or avoid is none and check is none and only is none and out is none and not text,
     "--report takes no option but --from",
     not (text and only is not none), "--text can't be used with --only"
@@ -56,7 +56,11 @@ fn Options.recipe(self) -> Recipe {
   Recipe { seed: @seed else Random.below(1_000_000), count: @count else 6, moves: @moves }
 }
 
-fn Options.avoided_name(self) -> Text? { @avoid?.text() }
+fn files_named(from: cli.File?, avoid: cli.File?) -> Files {
+  Files { from: from?.text(), avoid: avoid?.text() }
+}
+
+fn Options.files(self) -> Files { files_named(@from, @avoid) }
 
 fn main() -> u8 {
   // The foot doesn't give the effort, so it has to be the same for every sheet.
@@ -99,7 +103,7 @@ fn make_sheet(effort: Effort) -> u8 {
   // The foot has the recipe that the problems on the sheet were made from, or else they're a
   // file's.
   claim before sheet.draw(drawn, foot, _) {
-    if foot is :seeded(recipe, _) {
+    if foot.recipe is some(recipe) {
       Recipe.exercises(recipe, _, _) returned drawn
     } else {
       any avoid.without_used(judged, _) returned left {
@@ -122,10 +126,10 @@ fn make_sheet(effort: Effort) -> u8 {
   }
 
   if options.check is some(digits) and digits != check_of(exercises) {
-    return report_change(options)
+    return report_change(options.files())
   }
 
-  write_sheet(options, exercises, :seeded(recipe, options.avoided_name()))
+  write_sheet(options, exercises, Source { recipe, files: options.files() })
 }
 
 fn make_from_file(options: Options, file: cli.File) -> u8 {
@@ -160,7 +164,7 @@ fn make_from_file(options: Options, file: cli.File) -> u8 {
 
   // A file with a fault has no six digits, so it isn't the one that a foot was printed from.
   judged = judge.exercises_if_faultless(verdicts) else {
-    return if options.check is none { 4 } else { report_change(options) }
+    return if options.check is none { 4 } else { report_change(options.files()) }
   }
 
   used = read_used(options) catch e { return e.exit_code }
@@ -170,20 +174,20 @@ fn make_from_file(options: Options, file: cli.File) -> u8 {
   }
 
   if options.check is some(digits) and digits != check_of(exercises) {
-    return report_change(options)
+    return report_change(options.files())
   }
 
-  write_sheet(options, exercises, :file(name, options.avoided_name()))
+  write_sheet(options, exercises, Source { files: options.files() })
 }
 
-fn report_change(options: Options) -> u8 {
-  io.report(4, match (options.from?.text(), options.avoid?.text()) {
-    (some(from), some(avoid)) =>
-      "cornered: the problems in {from} or {avoid} have changed since that sheet was made"
-    (some(name), none) | (none, some(name)) =>
-      "cornered: the problems in {name} have changed since that sheet was made"
-    (none, none) => panic("--check needs a file")
-  })
+fn report_change(files: Files) -> u8 {
+  var message: LogLine = "cornered: the problems in"
+  for at, name in files.names() {
+    message.add(if at == 0 { " {name}" } else { " or {name}" })
+  }
+
+  message.add(" have changed since that sheet was made")
+  io.report(4, message)
 }
 
 // A failure that the user has been told of.

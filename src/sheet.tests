@@ -4,12 +4,13 @@ import ./position
 import ./reader
 import ./recipe { Recipe }
 import ./samples { short_search, shorter_search }
+import ./source { Files }
 import ./teacher
 
 fn sample_sheet(only: Part?) -> Text {
   draw(
     [samples.exercise(samples.three_in_a_row, 4)],
-    :seeded(Recipe { seed: 7, count: 1 }, none),
+    Source { recipe: Recipe { seed: 7, count: 1 } },
     only,
   )
 }
@@ -25,8 +26,9 @@ test "a sheet has the problem, its solution and each wrong try" {
 }
 
 test "every picture has triangles on the stones to capture, and on no others" {
-  pictures =
-    reader.pictures(draw([samples.snapback()], :seeded(Recipe { seed: 7, count: 1 }, none), none))
+  pictures = reader.pictures(
+    draw([samples.snapback()], Source { recipe: Recipe { seed: 7, count: 1 } }, none)
+  )
   expect pictures[0].solid.points('O').count() == 11
   for found in pictures { expect found.marked == [24, 25] }
 }
@@ -40,7 +42,7 @@ test "a teacher finds nothing wrong with a long sheet of any length of problem" 
   set_time_limit(120s)
   limit = each(1..=5)
   recipe = Recipe { seed: 1, count: 12, moves: limit }
-  findings = teacher.check(draw(recipe.exercises(shorter_search), :seeded(recipe, none), none))
+  findings = teacher.check(draw(recipe.exercises(shorter_search), Source { recipe }, none))
   expect findings.limits == List.filled(12, limit)
 
   // The longest problems are the likeliest to have passes, and answers of several white moves.
@@ -54,9 +56,8 @@ test "a problem doesn't come twice with another wall around it" {
 
   // Each of these seeds finds a problem inside two different walls, and with 2 it's mirrored too.
   recipe = Recipe { seed: each(2, 5), count: 24, moves: 3 }
-  expect teacher.check(
-    draw(recipe.exercises(shorter_search), :seeded(recipe, none), none)
-  ).limits.size == 24
+  expect teacher.check(draw(recipe.exercises(shorter_search), Source { recipe }, none)).limits.size
+    == 24
 }
 
 test "a teacher finds nothing wrong with a sheet from any seed" (seed: Int) {
@@ -64,7 +65,7 @@ test "a teacher finds nothing wrong with a sheet from any seed" (seed: Int) {
   limit = seed.floor_mod(5) + 1
   recipe = Recipe { seed, count: 1, moves: limit }
   exercises = recipe.exercises(short_search)
-  expect teacher.check(draw(exercises, :seeded(recipe, none), none)).limits == [limit]
+  expect teacher.check(draw(exercises, Source { recipe }, none)).limits == [limit]
 }
 
 test "a teacher finds nothing wrong with positions that no seed would give" {
@@ -85,7 +86,7 @@ test "a teacher finds nothing wrong with positions that no seed would give" {
 
   verdicts = judge.verdicts_on(position.read(samples.rows_of(picture)))
   exercises = judge.exercises_if_faultless(verdicts) else panic("the sample has no fault")
-  svg = draw(exercises, :file("club.txt", none), none)
+  svg = draw(exercises, Source { files: Files { from: "club.txt" } }, none)
   expect teacher.check(svg, is_seeded: false).limits.size == 1
 
   answer = reader.sections(svg)[1]
@@ -112,13 +113,16 @@ test "a fold line parts the problems from the answers, only when there are both"
 test "each part shows the exercises as they were given, and in that order" {
   recipe = Recipe { seed: 1, count: 6 }
   exercises = recipe.exercises(shorter_search).reversed()
-  sections = reader.sections(draw(exercises, :seeded(recipe, none), each(Part.all)))
+  sections = reader.sections(draw(exercises, Source { recipe }, each(Part.all)))
   expect sections.map(section => section.pictures[0].start().board())
     == exercises.map(exercise => exercise.problem.board)
 }
 
 test "every sheet asks to be printed at the paper's width, straight after its title" {
-  source = each(Source.seeded(Recipe { seed: 7, count: 1 }, none), :file("club.txt", "used.txt"))
+  source = each(
+    Source { recipe: Recipe { seed: 7, count: 1 } },
+    Source { files: Files { from: "club.txt", avoid: "used.txt" } },
+  )
   svg = draw([samples.snapback()], source, each(none, Part.problems, Part.answers))
   expect svg.lines()[2..5] == [
     "<title>Capture the Cornered Stones</title>",
@@ -129,12 +133,12 @@ test "every sheet asks to be printed at the paper's width, straight after its ti
 
 test "the longest foot fits on the page" {
   recipe = Recipe { seed: Int.min_value(), count: Int.max_value(), moves: 5 }
-  expect page.read(draw([samples.snapback()], :seeded(recipe, none), none)).is_tidy()
+  expect page.read(draw([samples.snapback()], Source { recipe }, none)).is_tidy()
 }
 
 test "the foot fits on the page, however long the file's name" {
   name = each("a", "W").repeat(each(60, 130, 255, 4095))
-  svg = draw([samples.snapback()], :file(name, none), none)
+  svg = draw([samples.snapback()], Source { files: Files { from: name } }, none)
   expect page.read(svg).is_tidy() and reader.foot(svg) == "--from {name} --check 564519"
 }
 

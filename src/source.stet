@@ -7,8 +7,17 @@ import ./exercise { Exercise }
 import ./position { Position }
 import ./recipe { Recipe }
 
-// `avoided` is the name of any file of used problems.
-pub type Source = seeded(Recipe, avoided: Text?) | file(name: Text, avoided: Text?)
+// The names of the files behind a sheet, as `--from` and `--avoid` gave them.
+pub data Files { from: Text? = none, avoid: Text? = none }
+
+pub fn Files.names(self) -> List<Text> { [@from, @avoid].filter_map(name => name) }
+
+// Whether a sheet has six digits. Any file may change, and one of used problems does each week.
+pub fn Files.need_check(self) -> Bool { not @names().is_empty() }
+
+// The problems are a recipe's, or else they're those of the `from` file.
+pub data Source { recipe: Recipe? = none, files: Files = Files {} }
+  where (recipe is none) != (files.from is none)
 
 // Tells a file's problems from any others that it may hold later. Printed handouts carry this
 // number, so the way that it's worked out can never change.
@@ -57,16 +66,10 @@ fn file_option(option: Str, name: Str) -> Text {
 
 // The options that make these exercises again, as a teacher would type them.
 pub fn Source.options(self, exercises: [Exercise]) -> Text {
-  var options = match self {
-    :seeded(recipe, _) => recipe.options()
-    :file(name, _) => file_option("--from", name)
-  }
-
-  if self is :seeded(_, some(name)) | :file(_, some(name)) {
-    options.add(" {file_option("--avoid", name)}")
-  }
-
-  // Any file may change, and one of used problems does each week.
-  if self is not :seeded(_, none) { options.add(" --check {check_of(exercises).zero_pad(6)}") }
-  options
+  var options = List<Text>()
+  if @recipe is some(recipe) { options.push(recipe.options()) }
+  if @files.from is some(name) { options.push(file_option("--from", name)) }
+  if @files.avoid is some(name) { options.push(file_option("--avoid", name)) }
+  if @files.need_check() { options.push("--check {check_of(exercises).zero_pad(6)}") }
+  options.join(" ")
 }

@@ -1,6 +1,8 @@
 import ./samples
 
-fn foot_for(name: Str) -> Text { Source.file(name, none).options([samples.snapback()]) }
+fn foot_for(name: Str) -> Text {
+  Source { files: Files { from: name } }.options([samples.snapback()])
+}
 
 // If these change, every handout that was printed from a file is refused. They were worked out by
 // another program.
@@ -9,7 +11,7 @@ test "the six digits are as ever, and follow the stones and the order" {
   short = samples.exercise(samples.in_atari, 1)
   expect check_of([long]) == 734174 and check_of([samples.snapback()]) == 564519
   expect check_of([short, long]) == 819565
-  expect Source.file("a", none).options([long, short]) == "--from a --check 019122"
+  expect Source { files: Files { from: "a" } }.options([long, short]) == "--from a --check 019122"
   expect check_of([samples.exercise(samples.three_in_a_column, 4)]) == 324442
   expect check_of([samples.exercise("...TX TTTTX XXXXX XXX", 4)]) == 164102
 }
@@ -28,12 +30,15 @@ test foot_for {
 test "a file to avoid is named, and brings the six digits even to a seeded sheet" {
   recipe = Recipe { seed: 7, count: 1, moves: 2 }
   (source, foot) = each(
-    (Source.seeded(recipe, none), "--seed 7 --count 1 --moves 2"),
+    (Source { recipe }, "--seed 7 --count 1 --moves 2"),
     (
-      Source.seeded(recipe, "used.txt"),
+      Source { recipe, files: Files { avoid: "used.txt" } },
       "--seed 7 --count 1 --moves 2 --avoid used.txt --check 564519",
     ),
-    (Source.file("a b", "-c d"), "--from 'a b' --avoid='-c d' --check 564519"),
+    (
+      Source { files: Files { from: "a b", avoid: "-c d" } },
+      "--from 'a b' --avoid='-c d' --check 564519",
+    ),
   )
 
   expect source.options([samples.snapback()]) == foot

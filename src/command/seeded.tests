@@ -6,6 +6,7 @@ import /src/reader
 import /src/recipe { Recipe }
 import /src/samples { seed_seven }
 import /src/sheet
+import /src/source { Source }
 import /src/teacher
 
 test "the usual sheet rises from two moves to four, and every picture is legal" with scenarios {
@@ -28,7 +29,7 @@ test "the usual sheet rises from two moves to four, and every picture is legal" 
 
 test "the command draws what its recipe gives at full effort" with scenarios {
   recipe = Recipe { seed: -5, count: 2, moves: 3 }
-  expected = sheet.draw(recipe.exercises(full_effort), :seeded(recipe, none), none)
+  expected = sheet.draw(recipe.exercises(full_effort), Source { recipe }, none)
   with_tool(() => {
     expect run_command("--seed -5 --count 2 --moves 3").stdout == expected
   })
