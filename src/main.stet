@@ -12,6 +12,7 @@ import ./recipe { ProblemCount, Recipe }
 import ./repeats { repeats_any_by_rule }
 import ./sheet
 import ./source { Files, Source, check_of }
+import ./stop { Stop }
 
 // Makes an SVG sheet of beginners' go problems, with their answers.
 data Options {
@@ -66,27 +67,15 @@ fn main() -> u8 {
   // The foot doesn't give the effort, so it has to be the same for every sheet.
   claim before Recipe.exercises(_, effort, _) { effort == compose.full_effort }
 
-  make_sheet(compose.full_effort)
+  run(compose.full_effort)
 }
 
-fn make_sheet(effort: Effort) -> u8 {
-  // If the problems run out, that's reported, and no sheet is printed or saved.
+// Does what the command line asks, and returns the exit code.
+fn run(effort: Effort) -> u8 {
+  // Running out of problems is reported, and so is a fault.
   claim if compose.compose failed _ or avoid.replace_used failed _ { result == 1 }
-  claim before io.save_or_print(_, _) {
-    Recipe.exercises returned _ or judge.verdicts_on returned _
-  }
-
-  // No problem that's drawn or given as text repeats one in the file to avoid.
-  claim before write_sheet(options, exercises, _) {
-    any read_used(given) returned used {
-      given.avoid == options.avoid
-        and every exercise in exercises { not repeats_any_by_rule(exercise, used) }
-    }
-  }
-
-  claim before write_sheet(options, exercises, _) {
-    options.check is none or options.check == check_of(exercises)
-  }
+  claim if avoid.without_used returned [] { result == 1 }
+  claim if judge.exercises_if_faultless returned none { result == 4 }
 
   // Nothing is saved until every file that was read is known to be another one.
   claim before io.save_or_print(out, _) {
@@ -95,10 +84,50 @@ fn make_sheet(effort: Effort) -> u8 {
     }
   }
 
+  // Only `write_output` gives a sheet, and only once there are problems for it.
+  claim before io.save_or_print(_, _) {
+    Recipe.exercises returned _ or judge.verdicts_on returned _
+  }
+
   claim never uses files except [io.save_or_print, io.read, io.is_same_file]
+  claim never uses files except [write_output, io.read, io.is_same_file]
   claim never uses Stdout except [io.save_or_print, print_report, cli.read, cli.report]
 
+  options = read_options() catch e { return cli.report(e) }
+  carry_out(options, effort) catch stop { return stop.report() }
+  0
+}
+
+// The steps of a run, in order. The first that fails stops it.
+fn carry_out(options: Options, effort: Effort) {
+  claim if options.report { io.save_or_print never called }
+
+  // The problems are chosen from those that the file was judged to hold, or else by the recipe.
+  claim before judge.verdicts_on(positions) { position.read returned positions }
   claim before Recipe.exercises(_, _, used) { read_used returned used }
+  claim before avoid.without_used(judged, used) {
+    read_used returned used and any judge.verdicts_on returned verdicts {
+      judge.exercises_if_faultless(verdicts) returned some(judged)
+    }
+  }
+
+  // No problem that's drawn or given as text repeats one in the file to avoid.
+  claim before write_output(_, exercises, _) {
+    any read_used(given) returned used {
+      given.avoid == options.avoid
+        and every exercise in exercises { not repeats_any_by_rule(exercise, used) }
+    }
+  }
+
+  // A file's sheet has just its unused problems.
+  claim before write_output(_, exercises, _) {
+    options.from is none or avoid.without_used returned exercises and not exercises.is_empty()
+  }
+
+  // What's written matches any `--check`.
+  claim before write_output(given, exercises, _) {
+    given == options and (options.check is none or options.check == check_of(exercises))
+  }
 
   // The foot has the recipe that the problems on the sheet were made from, or else they're a
   // file's.
@@ -112,118 +141,52 @@ fn make_sheet(effort: Effort) -> u8 {
     }
   }
 
-  options = read_options() catch e { return cli.report(e) }
-  if options.from is some(file) { return make_from_file(options, file) }
-
-  used = read_used(options) catch e { return e.exit_code }
-  recipe = options.recipe()
-  exercises = recipe.exercises(effort, used) catch e {
-    return io.report(1, match e {
-      RanOut { made } => "cornered: ran out of new problems after {made}, so ask for fewer"
-      NoReplacement { number } =>
-        "cornered: problem {number} has been used, and no new one was found to replace it"
-    })
+  verdicts = judge_from_file(options)
+  if options.report {
+    print_report(verdicts)
+    return
   }
 
-  if options.check is some(digits) and digits != check_of(exercises) {
-    return report_change(options.files())
-  }
-
-  write_sheet(options, exercises, Source { recipe, files: options.files() })
+  judged = accept_from_file(options, verdicts)
+  used = read_used(options)
+  (exercises, source) = choose(options, judged, used, effort)
+  if options.check is some(digits) and digits != check_of(exercises) { fail changed(source.files) }
+  write_output(options, exercises, source)
 }
 
-fn make_from_file(options: Options, file: cli.File) -> u8 {
-  // A sheet has the problems that the file was judged to hold, but for the used ones, and matches
-  // any `--check`.
-  claim before judge.verdicts_on(positions) { position.read returned positions }
-  claim before avoid.without_used(judged, used) {
-    read_used returned used and any judge.verdicts_on returned verdicts {
-      judge.exercises_if_faultless(verdicts) returned some(judged)
-    }
+// The verdicts on the positions in the `--from` file, if there is one.
+fn judge_from_file(options: Options) -> List<Verdict> {
+  file = options.from else return []
+  positions = parse_positions(file.text(), read_unless_saved_over(file, options.out))
+  if positions.is_empty() {
+    fail Stop(:unusable, "cornered: {file.text()} has no position")
   }
 
-  claim before write_sheet(_, exercises, _) {
-    avoid.without_used returned exercises
-      and not exercises.is_empty()
-      and (options.check is none or options.check == check_of(exercises))
+  judge.verdicts_on(positions)
+}
+
+fn print_report(verdicts: [Verdict]) {
+  io.with_stdout(add => {
+    for index, verdict in verdicts { add("{verdict.line(index)}\n") }
+  }) catch e {
+    fail Stop(:not_written, "cornered: couldn't write the report: {e}")
   }
 
-  claim never uses files except [write_sheet, io.read, io.is_same_file]
-  claim if judge.exercises_if_faultless returned none { result == 4 }
-  claim if avoid.without_used returned [] { result == 1 }
-  claim if options.report { io.save_or_print never called }
+  if verdicts.any(verdict => verdict is :faulty(_)) { fail Stop { exit: :faulty } }
+}
 
-  positions = read_positions(file, options.out) catch e { return e.exit_code }
-  name = file.text()
-  if positions.is_empty() { return io.report(2, "cornered: {name} has no position") }
-
-  verdicts = judge.verdicts_on(positions)
-  if options.report { return print_report(verdicts) }
-
+// The file's problems, unless it has faults, which are then listed.
+fn accept_from_file(options: Options, verdicts: [Verdict]) -> List<Exercise> {
   print_faults(verdicts)
 
   // A file with a fault has no six digits, so it isn't the one that a foot was printed from.
-  judged = judge.exercises_if_faultless(verdicts) else {
-    return if options.check is none { 4 } else { report_change(options.files()) }
-  }
-
-  used = read_used(options) catch e { return e.exit_code }
-  exercises = avoid.without_used(judged, used)
-  if exercises.is_empty() {
-    return io.report(1, "cornered: every problem in {name} has been used")
-  }
-
-  if options.check is some(digits) and digits != check_of(exercises) {
-    return report_change(options.files())
-  }
-
-  write_sheet(options, exercises, Source { files: options.files() })
-}
-
-fn report_change(files: Files) -> u8 {
-  var message: LogLine = "cornered: the problems in"
-  for at, name in files.names() {
-    message.add(if at == 0 { " {name}" } else { " or {name}" })
-  }
-
-  message.add(" have changed since that sheet was made")
-  io.report(4, message)
-}
-
-// A failure that the user has been told of.
-data Reported { exit_code: u8 }
-
-fn reported(exit_code: u8, reason: LogLine) -> Reported {
-  Reported { exit_code: io.report(exit_code, reason) }
-}
-
-// Refuses a file that `out` would replace.
-fn read_positions(file: cli.File, out: cli.File?) -> List<Position> {
-  name = file.text()
-  contents = io.read(file.path()) catch e { fail reported(2, "cornered: couldn't read {e}") }
-  if out is some(saved) {
-    is_same = io.is_same_file(file.path(), saved.path()) catch e {
-      fail reported(3, "cornered: couldn't write the sheet: {e}")
-    }
-
-    if is_same {
-      fail reported(2, "cornered: the sheet would replace the positions in {name}")
-    }
-  }
-
-  position.read(contents) catch e {
-    fail reported(2, match e {
-      WrongCharacter { line_number } =>
-        "cornered: line {line_number} of {name} has a character other than X, O, T or a dot"
-      WrongLineEnd { line_number } =>
-        "cornered: line {line_number} of {name} has a line end that isn't a line feed or a return"
-    })
-  }
+  judge.exercises_if_faultless(verdicts)
+    else fail if options.check is none { Stop { exit: :faulty } } else { changed(options.files()) }
 }
 
 // The problems in the file to avoid, if there is one.
 fn read_used(options: Options) -> List<Exercise> {
-  claim before read_positions(given, _) { options.avoid == given }
+  claim before read_unless_saved_over(given, _) { options.avoid == given }
   claim if options.avoid is none { succeeds and result.is_empty() }
   claim if succeeds and options.avoid is not none {
     any position.read returned positions {
@@ -232,10 +195,75 @@ fn read_used(options: Options) -> List<Exercise> {
   }
 
   file = options.avoid else return []
-  verdicts = judge.separate_verdicts_on(read_positions(file, options.out))
+  positions = parse_positions(file.text(), read_unless_saved_over(file, options.out))
+  verdicts = judge.separate_verdicts_on(positions)
   print_faults(verdicts)
   judge.exercises_if_faultless(verdicts)
-    else fail reported(4, "cornered: those faults are in {file.text()}, the file to avoid")
+    else fail Stop(:faulty, "cornered: those faults are in {file.text()}, the file to avoid")
+}
+
+// The sheet's problems, none of them used, and where they came from.
+fn choose(
+  options: Options,
+  judged: [Exercise],
+  used: [Exercise],
+  effort: Effort,
+) -> (List<Exercise>, Source) {
+  files = options.files()
+  if files.from is some(name) {
+    left = avoid.without_used(judged, used)
+    if left.is_empty() {
+      fail Stop(:no_problems, "cornered: every problem in {name} has been used")
+    }
+
+    return (left, Source { files })
+  }
+
+  recipe = options.recipe()
+  exercises = recipe.exercises(effort, used) catch e {
+    fail Stop(:no_problems, match e {
+      RanOut { made } => "cornered: ran out of new problems after {made}, so ask for fewer"
+      NoReplacement { number } =>
+        "cornered: problem {number} has been used, and no new one was found to replace it"
+    })
+  }
+
+  (exercises, Source { recipe, files })
+}
+
+// Prints or saves the problems, as a sheet or as text.
+fn write_output(options: Options, exercises: [Exercise], source: Source) {
+  output = if options.text {
+    position.write(exercises)
+  } else {
+    sheet.draw(exercises, source, options.only)
+  }
+
+  io.save_or_print(options.out?.path(), add => add(output)) catch e { fail not_written(e) }
+}
+
+// Reads a file, and refuses to go on if `out` would replace it.
+fn read_unless_saved_over(file: cli.File, out: cli.File?) -> List<u8> {
+  contents = io.read(file.path()) catch e { fail Stop(:unusable, "cornered: couldn't read {e}") }
+  if out is some(saved) {
+    is_same = io.is_same_file(file.path(), saved.path()) catch e { fail not_written(e) }
+    if is_same {
+      fail Stop(:unusable, "cornered: the sheet would replace the positions in {file.text()}")
+    }
+  }
+
+  contents
+}
+
+fn parse_positions(name: Str, contents: [u8]) -> List<Position> {
+  position.read(contents) catch e {
+    fail Stop(:unusable, match e {
+      WrongCharacter { line_number } =>
+        "cornered: line {line_number} of {name} has a character other than X, O, T or a dot"
+      WrongLineEnd { line_number } =>
+        "cornered: line {line_number} of {name} has a line end that isn't a line feed or a return"
+    })
+  }
 }
 
 fn print_faults(verdicts: [Verdict]) {
@@ -244,26 +272,16 @@ fn print_faults(verdicts: [Verdict]) {
   }
 }
 
-fn print_report(verdicts: [Verdict]) -> u8 {
-  io.with_stdout(add => {
-    for index, verdict in verdicts { add("{verdict.line(index)}\n") }
-  }) catch e {
-    return io.report(3, "cornered: couldn't write the report: {e}")
+fn changed(files: Files) -> Stop {
+  var message: LogLine = "cornered: the problems in"
+  for at, name in files.names() {
+    message.add(if at == 0 { " {name}" } else { " or {name}" })
   }
 
-  if verdicts.any(verdict => verdict is :faulty(_)) { 4 } else { 0 }
+  message.add(" have changed since that sheet was made")
+  Stop(:changed, message)
 }
 
-fn write_sheet(options: Options, exercises: [Exercise], source: Source) -> u8 {
-  output = if options.text {
-    position.write(exercises)
-  } else {
-    sheet.draw(exercises, source, options.only)
-  }
-
-  io.save_or_print(options.out?.path(), add => add(output)) catch e {
-    return io.report(3, "cornered: couldn't write the sheet: {e}")
-  }
-
-  0
+fn not_written(error: io.Error) -> Stop {
+  Stop(:not_written, "cornered: couldn't write the sheet: {error}")
 }

@@ -6,14 +6,12 @@ pub type FewProblems = Int where 1 <= it <= 3
 
 pub fn with_tool(scene: fn()) { scenarios.run(main, autostart: false, scene) }
 
-fn short_search_main() -> u8 { make_sheet(samples.short_search) }
+fn short_search_main() -> u8 { run(samples.short_search) }
 
 pub fn with_short_search(scene: fn()) { scenarios.run(short_search_main, autostart: false, scene) }
 
 // The real search would take too long to run out, so this one gives up after a few hundred corners.
-fn impatient_main() -> u8 {
-  make_sheet(Effort { corners_per_batch: 200, max_batches: 2 })
-}
+fn impatient_main() -> u8 { run(Effort { corners_per_batch: 200, max_batches: 2 }) }
 
 pub fn with_impatient_search(scene: fn()) { scenarios.run(impatient_main, autostart: false, scene) }
 
