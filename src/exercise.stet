@@ -73,9 +73,10 @@ pub spec fn is_best_play(problem: Problem, turn: Turn) -> Bool {
 
 // Returns none if a wrong try is merely slow, or if an answer can't be shown without a ko.
 //
-// White's most natural answer may lead to a ko that another would avoid. Only `avoids_kos` looks
-// for that other one. Seeded sheets don't, since finding more exercises would change them.
-pub fn Exercise.of(problem: Problem, avoids_kos: Bool = false) -> Exercise? {
+// No answer ever takes a ko, but White's most natural one may lead to a ko where another that's as
+// quick wouldn't. `tries_other_answers` looks for that other one. Seeded sheets don't, since
+// finding more exercises would change them.
+pub fn Exercise.of(problem: Problem, tries_other_answers: Bool = false) -> Exercise? {
   claim if result is some(exercise) { exercise.problem == problem }
 
   var refutations = List<Line>()
@@ -96,7 +97,7 @@ pub fn Exercise.of(problem: Problem, avoids_kos: Bool = false) -> Exercise? {
     if problem.board.play(:black, move) is none { continue }
     prove problem.fight.moves.has(move)
     prove is_wrong_try(problem, move)
-    refutations.push(try refute(problem, try Line(problem).then(move), avoids_kos))
+    refutations.push(try refute(problem, try Line(problem).then(move), tries_other_answers))
   }
 
   // The tries that leave White the fewest liberties are the most tempting, so they come first.
@@ -169,7 +170,7 @@ fn can_press(fight: Fight, board: Board, needed: Int) -> Bool {
 }
 
 // Goes on from a black move until White has two eyes, by the quickest way.
-fn refute(problem: Problem, line: Line, avoids_kos: Bool) -> Line? {
+fn refute(problem: Problem, line: Line, tries_other_answers: Bool) -> Line? {
   proved require line.start == problem.board and line.turns.size % 2 == 1
   proved require every turn in line.turns { keeps_white_safe(problem, turn) }
   claim if result is some(whole) {
@@ -181,7 +182,7 @@ fn refute(problem: Problem, line: Line, avoids_kos: Bool) -> Line? {
   needed = try life.moves_to_live(fight, line.board, left)
   answered = try continued(problem, line, turn => {
     life.lives_with(fight, turn.before, turn.move, needed)
-      and (not avoids_kos or can_press(fight, turn.after, needed - 1))
+      and (not tries_other_answers or can_press(fight, turn.after, needed - 1))
   })
 
   proof life.more_time_is_no_harm(fight, answered.board, needed - 1, left - 1)
@@ -190,7 +191,7 @@ fn refute(problem: Problem, line: Line, avoids_kos: Bool) -> Line? {
   pressed =
     try continued(problem, answered, turn => not life.can_live(fight, turn.after, needed - 2))
   prove keeps_white_safe(problem, pressed.last_turn())
-  refute(problem, pressed, avoids_kos)
+  refute(problem, pressed, tries_other_answers)
 }
 
 // A pupil who's shown that a try fails is never misled. After any of White's moves in the diagram,

@@ -125,7 +125,7 @@ fn exercise_in(position: Position) -> Exercise {
   problem = problem_in(fight_in(position), position.board)
   tries = problem.fight.moves.filter(move => leaves_no_escape(problem, move))
   if not tries.is_empty() { fail Fault.no_escape(tries) }
-  Exercise.of(problem, avoids_kos: true) else fail Fault.ko_in_answer
+  Exercise.of(problem, tries_other_answers: true) else fail Fault.ko_in_answer
 }
 
 pub type Verdict = faultless(Exercise) | faulty(Fault)

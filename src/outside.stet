@@ -38,7 +38,7 @@ pub proof fn outside_changes_nothing(games: Games, board: Board, move: Move, lim
     games.narrow.forces(games.rule, board, board, games.inside(move), limit)
   }
 
-  spec start = Position { previous: board, board, liberties: limit + 1 }
+  spec start = GameState { previous: board, board, liberties: limit + 1 }
   if games.wins(games.narrow, start, move, limit) {
     win_carries_out(games, start, start, move, limit)
   }
@@ -61,29 +61,29 @@ pub proof fn escape_holds_outside(
   require will_live(games.narrow, board, time)
   claim not games.wide.forces(games.rule, previous, board, move, limit)
 
-  spec start = Position { previous, board, liberties: time + 1 }
+  spec start = GameState { previous, board, liberties: time + 1 }
   escape_carries_out(games, start, start, time, move, limit)
 }
 
 // A game's board, the one from before the last move, which the ko rule looks at, and how many
 // liberties the wall is known to have outside.
-spec data Position { previous: Board, board: Board, liberties: Int }
+spec data GameState { previous: Board, board: Board, liberties: Int }
 
-spec fn Games.play(self, from: Position, color: Color, move: Move) -> Position? {
+spec fn Games.play(self, from: GameState, color: Color, move: Move) -> GameState? {
   board = outcome(@rule, from.previous, from.board, color, move) else return none
-  Position { previous: from.board, board, liberties: from.liberties - cost(@narrow.room, move) }
+  GameState { previous: from.board, board, liberties: from.liberties - cost(@narrow.room, move) }
 }
 
-spec fn Games.wins(self, fight: Fight, from: Position, move: Move, limit: Int) -> Bool {
+spec fn Games.wins(self, fight: Fight, from: GameState, move: Move, limit: Int) -> Bool {
   fight.forces(@rule, from.previous, from.board, move, limit)
 }
 
-spec fn Games.can_win(self, fight: Fight, from: Position, limit: Int) -> Bool {
+spec fn Games.can_win(self, fight: Fight, from: GameState, limit: Int) -> Bool {
   any move: Move { fight.forces(@rule, from.previous, from.board, move, limit) }
 }
 
 // Whether both walls stand, and the two games have gone the same way inside them.
-spec fn Games.match_up(self, a: Position, b: Position) -> Bool {
+spec fn Games.match_up(self, a: GameState, b: GameState) -> Bool {
   opaque
   room = @narrow.room
   min(a.liberties, b.liberties) >= 1
@@ -94,9 +94,9 @@ spec fn Games.match_up(self, a: Position, b: Position) -> Bool {
 }
 
 // Whether the last move changed nothing outside the room.
-spec fn Games.was_quiet(self, position: Position) -> Bool {
+spec fn Games.was_quiet(self, state: GameState) -> Bool {
   opaque
-  agree(@narrow.room.complement(), position.previous, position.board)
+  agree(@narrow.room.complement(), state.previous, state.board)
 }
 
 proof fn boards_are_equal(room: Points, a: Board, b: Board) {
@@ -107,7 +107,7 @@ proof fn boards_are_equal(room: Points, a: Board, b: Board) {
   prove a.white.is_within(b.white) and b.white.is_within(a.white)
 }
 
-proof fn matching_goes_both_ways(games: Games, a: Position, b: Position) {
+proof fn matching_goes_both_ways(games: Games, a: GameState, b: GameState) {
   require games.match_up(a, b)
   claim games.match_up(b, a)
   claim if games.is_valid() {
@@ -119,8 +119,8 @@ proof fn matching_goes_both_ways(games: Games, a: Position, b: Position) {
 // here, so long as the last move here changed nothing outside.
 proof fn inside_move_is_copied(
   games: Games,
-  from: Position,
-  to: Position,
+  from: GameState,
+  to: GameState,
   color: Color,
   move: Move,
 ) {
@@ -151,7 +151,13 @@ proof fn inside_move_is_copied(
 }
 
 // Any move in the wide game is matched in the narrow one, while the wall has a liberty to spare.
-proof fn move_is_matched(games: Games, wide: Position, narrow: Position, color: Color, move: Move) {
+proof fn move_is_matched(
+  games: Games,
+  wide: GameState,
+  narrow: GameState,
+  color: Color,
+  move: Move,
+) {
   require games.match_up(wide, narrow) and games.was_quiet(wide) and wide.liberties >= 2
   claim if games.play(wide, color, move) is some(next) {
     games.play(narrow, color, games.inside(move)) is some(matched)
@@ -168,7 +174,7 @@ proof fn move_is_matched(games: Games, wide: Position, narrow: Position, color: 
 }
 
 // White's stones outside don't spoil a capture that works in the room.
-proof fn win_carries_out(games: Games, narrow: Position, wide: Position, move: Move, limit: Int) {
+proof fn win_carries_out(games: Games, narrow: GameState, wide: GameState, move: Move, limit: Int) {
   require games.is_valid() and games.match_up(narrow, wide) and games.was_quiet(narrow)
   require wide.liberties > limit and games.wins(games.narrow, narrow, move, limit)
   claim games.wins(games.wide, wide, move, limit)
@@ -203,7 +209,7 @@ proof fn win_carries_out(games: Games, narrow: Position, wide: Position, move: M
 }
 
 // Nor do Black's make a capture work that doesn't work in the room.
-proof fn win_carries_in(games: Games, narrow: Position, wide: Position, move: Move, limit: Int) {
+proof fn win_carries_in(games: Games, narrow: GameState, wide: GameState, move: Move, limit: Int) {
   require games.is_valid() and games.match_up(wide, narrow) and games.was_quiet(wide)
   require wide.liberties > limit and games.wins(games.wide, wide, move, limit)
   claim games.wins(games.narrow, narrow, games.inside(move), limit)
@@ -254,8 +260,8 @@ spec fn Games.only_black_went_out(self, narrow: Board, wide: Board) -> Bool {
 // White answers as in the narrow game, and has two eyes before the wall's liberties are gone.
 proof fn escape_carries_out(
   games: Games,
-  narrow: Position,
-  wide: Position,
+  narrow: GameState,
+  wide: GameState,
   time: Int,
   move: Move,
   limit: Int,
@@ -304,7 +310,7 @@ proof fn escape_carries_out(
 }
 
 // Whether Black can't win the wide game in `limit` more moves, after this white one.
-spec fn Games.defends(self, from: Position, reply: Move, limit: Int) -> Bool {
+spec fn Games.defends(self, from: GameState, reply: Move, limit: Int) -> Bool {
   opaque
   is_in_room(@wide.room, reply)
     and @play(from, :white, reply) is some(next)
