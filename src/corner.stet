@@ -4,8 +4,10 @@ import ./board { Board }
 import ./points { Points, point_at }
 import ./search { Fight }
 
-pub const max_room_width = 5
-pub const max_room_height = 4
+// These only shape the random corners. A room and its wall have to fit in the largest position, so
+// that a problem can be drawn, and read back from text.
+const max_room_width = 5
+const max_room_height = 4
 
 // The points inside the wall, and the wall itself, which is one solid group.
 data Enclosure { room: Points, wall: Points }

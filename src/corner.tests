@@ -1,5 +1,10 @@
 import ./model
+import ./position
 import ./wall as walls
+
+test "the largest room leaves space for its wall in the largest position" {
+  expect max_room_width < position.max_width and max_room_height < position.max_height
+}
 
 test "the wall shuts the room off, and has more liberties outside than White has moves" (
   seed: u32,

@@ -1,13 +1,13 @@
 // Draws one corner of the board in SVG, with its top left at the origin.
 import markup
 import ./board { Board, Color }
-import ./corner { max_room_height, max_room_width }
 import ./line { Diagram }
 import ./points { Point, Points, column_of, row_of }
+import ./position
 
-// A picture has the largest room, its wall, and the wall's liberties outside.
-const columns = max_room_width + 2
-const rows = max_room_height + 2
+// A picture has the largest position, and its wall's liberties outside.
+const columns = position.max_width + 1
+const rows = position.max_height + 1
 const spacing = 40
 const border = 28
 

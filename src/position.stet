@@ -1,13 +1,13 @@
 // Positions as text, which a teacher can keep and edit.
 import ./board { Board }
 import ./captions
-import ./corner { max_room_height, max_room_width }
 import ./exercise { Exercise }
 import ./points { Point, Points, column_of, point_at, row_of }
 
-// A picture has space for the largest room and its wall, which reach column f and row 5.
-const max_width = max_room_width + 1
-const max_height = max_room_height + 1
+// A position, with its wall, may reach column f and row 5. These decide what a teacher's file may
+// hold, and the size of every picture.
+pub const max_width = 6
+pub const max_height = 5
 
 // Stones as they're written down. They needn't make a problem, or even obey the rules.
 pub data Position {
