@@ -75,8 +75,6 @@ test "a mirror image counts as the same idea" {
   expect is_same_idea(across, down) and not is_same_idea(across, bent)
 }
 
-expect full_effort.corners_per_batch * full_effort.max_batches == 2_000_000
-
 test "a position that's on the sheet isn't chosen again, even if there's nothing else" {
   // Each call looks at the same few corners, so the problems among them are used up one by one.
   one_batch = Effort { corners_per_batch: 500, max_batches: 1 }

@@ -45,8 +45,10 @@ test "a comment may hold any bytes" {
   expect read(concat(["#", [u8(0xe9), 0, '\t'], "\nTT.X\nXXXX"])) == [atari_position]
 }
 
+const unusual_line_ends = ["\u{b}", "\u{c}", "\u{85}", "\u{2028}", "\u{2029}"]
+
 test "a comment may hold another kind of line end, unless a row follows it" {
-  end = each("\u{b}", "\u{c}", "\u{85}", "\u{2028}", "\u{2029}")
+  end = each(unusual_line_ends)
   expect read("# one{end}Two words{end}\nTT.X\nXXXX") == [atari_position]
   expect read("\n# one{end}T T . X\nXXXX") fails WrongLineEnd { line_number: 2 }
 }
@@ -120,7 +122,7 @@ test "with any of Unicode's line ends, every position is read or the file is ref
   pieces: List<Piece>,
   are_unusual: [Bool; 7],
 ) {
-  unusual = each("\u{b}", "\u{c}", "\u{85}", "\u{2028}", "\u{2029}")
+  unusual = each(unusual_line_ends)
   var file = ""
   for index, line in pieces.flat_map(piece => piece.lines.split('/').list()) {
     file.add("{line}{if are_unusual[index % are_unusual.size] { unusual } else { "\n" }}")

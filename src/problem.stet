@@ -2,7 +2,7 @@
 import ./board { Board, Color, Move, group_falls_together }
 import ./outside { Games, outside_changes_nothing, widens }
 import ./points { Point, Points, nothing_else_is_joined, one_point_joins_one_group }
-import ./search { Fight, KoRule, follows, ordinary_ko }
+import ./search { Fight, KoRule, follows }
 import ./wall
 
 // How many moves Black needs. Longer captures are rare in a room this small.
@@ -64,16 +64,8 @@ pub proof fn wall_is_safe(problem: Problem, moves: Int) {
   )
 }
 
-// In ordinary go, a pupil who finds a start that works is never told that it's wrong, and one who
-// plays the key can't be stopped.
-pub proof fn pupil_is_judged_fairly(problem: Problem, start: Move) {
-  claim problem.fight.forces(ordinary_ko, problem.board, problem.board, start, problem.limit)
-    == (start == :stone(problem.key))
-
-  prove problem.board.play(:white, :pass) == problem.board
-}
-
-// The answer is the same if both sides may play outside the wall, even on the whole board.
+// Under any ko rule, a pupil who finds a start that works is never told that it's wrong, and one
+// who plays the key can't be stopped. That holds inside the wall, and even on the whole board.
 pub proof fn answer_holds_anywhere(problem: Problem, wide: Fight, rule: KoRule, start: Move) {
   require widens(wide, problem.fight)
   claim wide.forces(rule, problem.board, problem.board, start, problem.limit)

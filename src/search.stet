@@ -41,7 +41,7 @@ pub fn Fight.liberty_count(self, board: Board) -> Int { board.liberties(@group(b
 // Who may retake a ko at once.
 pub data KoRule { black: Bool, white: Bool }
 
-pub const ordinary_ko = KoRule { black: false, white: false }
+const ordinary_ko = KoRule { black: false, white: false }
 
 // The board after a move, given the board as it was before the opponent's last move.
 pub spec fn outcome(

@@ -1,6 +1,7 @@
 #!/bin/sh
 # Tries the built program, $PROGRAM, on README.md's weekly routine, in an empty folder.
 set -eu
+. "$(dirname "$0")/foot.sh"
 
 # One seed every week is the worst case, since all that it usually gives has been used.
 touch used.txt
@@ -27,5 +28,4 @@ for _ in $(seq 200); do cat used.txt; done > 'many terms.txt'
 grep -v 'made with' long.svg | cmp - short.svg
 
 # A real shell reads the foot.
-foot=$(sed -n 's/.*made with \(.*\)<.text>$/\1/p' long.svg | sed "s/&#39;/'/g")
-sh -c "\"\$PROGRAM\" $foot" | cmp - long.svg
+sh -c "\"\$PROGRAM\" $(foot_of long.svg)" | cmp - long.svg

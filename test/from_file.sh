@@ -1,6 +1,7 @@
 #!/bin/sh
 # Tries the built program, $PROGRAM, on files of positions, in an empty folder.
 set -eu
+. "$(dirname "$0")/foot.sh"
 
 # A real sheet of any length of problem is made again from its text, but for the foot.
 for moves in 1 2 3 4 5; do
@@ -13,8 +14,7 @@ done
 is_made_again() {
   printf 'TT.X\nXXXX\n' > "./$2"
   "$PROGRAM" --from="$2" > first.svg
-  foot=$(sed -n 's/.*made with \(.*\)<.text>$/\1/p' first.svg | sed "s/&#39;/'/g" | tr -s ' ')
-  "$1" -c "\"\$PROGRAM\" $foot" | cmp - first.svg
+  "$1" -c "\"\$PROGRAM\" $(foot_of first.svg)" | cmp - first.svg
 }
 
 for name in 'week 3.txt' "Kim's \$5 *" '-x  y' '~' 'Übung.txt'; do is_made_again sh "$name"; done
