@@ -119,9 +119,13 @@ fn carry_out(options: Options, effort: Effort) {
     }
   }
 
-  // A file's sheet has just its unused problems.
+  // What's written is all that the recipe gave, or else just the file's unused problems.
   claim before write_output(_, exercises, _) {
-    options.from is none or avoid.without_used returned exercises and not exercises.is_empty()
+    if options.from is none {
+      Recipe.exercises returned exercises
+    } else {
+      avoid.without_used returned exercises and not exercises.is_empty()
+    }
   }
 
   // What's written matches any `--check`.
